@@ -1,0 +1,63 @@
+// Deals a puzzle. The same traveler and seed always give the same one.
+import random { Rng }
+import ./counting { count_good_orders }
+import ./garments { Garment }
+import ./glimpses { Spot }
+import ./judge { first_tangle }
+import ./outfits { Outfit }
+import ./travelers { Traveler }
+
+// More tries make the glimpses say more, and so leave fewer orders that work.
+const tries_per_glimpse = 6
+
+// `rack` is the order in which the garments are first listed.
+pub type Puzzle { pub readonly outfit: Outfit, pub readonly rack: List<Garment> }
+  claim is_permutation(@rack, @outfit.hidden)
+
+pub fn pack(traveler: Traveler, seed: u32) -> Puzzle {
+  claim result.outfit.hidden.all(garment => is_glimpsed(garment, result.outfit))
+
+  // Nobody wins by leaving the list as it is.
+  claim first_tangle(result.rack, result.outfit.glimpses) is not none
+
+  var rng = random.stream(seed, Int(traveler))
+  loop {
+    outfit = dress(traveler, edit rng)
+    var rack = copy outfit.hidden
+    rng.shuffle(edit rack)
+    is_fair = outfit.hidden.all(garment => is_glimpsed(garment, outfit))
+      and outfit.glimpses.all(glimpse => glimpse.layers.size > traveler.depth)
+    if is_fair and first_tangle(rack, outfit.glimpses) is not none {
+      return Puzzle { outfit, rack }
+    }
+  }
+}
+
+// The top garment has sleeves, so it hides everything that isn't meant to peek out.
+fn dress(traveler: Traveler, edit rng: Rng) -> Outfit {
+  top = rng.choice(Garment.all.filter(it => it.has_sleeves())) else panic("nothing has sleeves")
+  var outfit = Outfit(top, rng.sample(Garment.all.filter(it => it != top), traveler.layers - 1))
+  for spot in rng.sample(Spot.all, traveler.glimpses).sorted_by(it => Int(it)) {
+    outfit = with_glimpse(outfit, spot, traveler.depth, edit rng)
+  }
+
+  outfit
+}
+
+// Tries a few glimpses at a spot, and keeps the one that tells the most.
+fn with_glimpse(outfit: Outfit, spot: Spot, depth: Size, edit rng: Rng) -> Outfit {
+  in_reach = outfit.hidden[1..].filter(garment => spot.can_show(garment))
+  var tries = List.filled(tries_per_glimpse, outfit)
+  for edit tried in tries { tried.untuck(spot, rng.sample(in_reach, depth)) }
+  tries.min_by(mystery) else panic("nothing was tried")
+}
+
+// How much is still unknown: first the garments that haven't been seen, and then the open orders.
+fn mystery(outfit: Outfit) -> (Int, Int) {
+  unseen = outfit.hidden.count(garment => not is_glimpsed(garment, outfit))
+  (unseen, count_good_orders(outfit.hidden, outfit.glimpses))
+}
+
+fn is_glimpsed(garment: Garment, outfit: Outfit) -> Bool {
+  outfit.glimpses.any(glimpse => glimpse.layers.has(garment))
+}
