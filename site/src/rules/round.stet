@@ -1,0 +1,144 @@
+// One traveler's time at the gate, from their turn to their boarding.
+import ./garments { Garment }
+import ./glimpses { Glimpse }
+import ./judge { Tangle, first_tangle, is_consistent }
+import ./outfits { Outfit }
+import ./packing { Puzzle }
+
+pub type Phase =
+  | ready
+  | turning  // Toward the next glimpse or, after the last one, back to the front.
+  | showing
+  | arranging
+  | undressing
+  | tangled
+  | rewinding
+  | replay
+  | boarded
+
+pub fn Phase.is_watching(self) -> Bool { self is :ready | :turning | :showing }
+
+pub fn Phase.is_stuck(self) -> Bool { self is :tangled | :rewinding | :replay }
+
+pub type Round {
+  pub readonly outfit: Outfit,
+  pub readonly answer: List<Garment>,
+  pub readonly phase: Phase = :ready,
+  pub readonly seen: List<Glimpse> = [],
+  pub readonly removed: Size = 0,
+  pub readonly tangles: Int = 0,
+}
+  claim is_permutation(@answer, @outfit.hidden)
+  // The player is shown every glimpse before they're asked for an answer.
+  claim @seen.size <= @outfit.glimpses.size and @seen == @outfit.glimpses[..@seen.size]
+  claim @phase.is_watching() or @seen.size == @outfit.glimpses.size
+  claim if @phase == :showing { @seen.size > 0 }
+  // The undressing goes as far as the first impossible step, and no further.
+  claim @removed <= @answer.size
+  claim if @phase.is_watching() or @phase == :arranging { @removed == 0 }
+  claim if first_tangle(@answer, @seen) is some(tangle) { @removed <= tangle.step }
+  claim if @phase == :undressing {
+    @removed < @answer.size and not is_caught(@answer, @seen, @removed)
+  }
+  claim if @phase.is_stuck() { is_caught(@answer, @seen, @removed) }
+  claim if @phase == :boarded { @removed == @answer.size }
+
+fn is_caught(answer: [Garment], seen: [Glimpse], step: Int) -> Bool {
+  first_tangle(answer, seen) is some(tangle) and tangle.step == step
+}
+
+pub fn Round.new(puzzle: Puzzle) -> Round {
+  claim result.seen.is_empty() and result.phase == :ready
+
+  Round { outfit: puzzle.outfit, answer: puzzle.rack }
+}
+
+// What the traveler is stuck on.
+pub fn Round.tangle(self) -> Tangle? {
+  if @phase.is_stuck() { first_tangle(@answer, @seen) } else { none }
+}
+
+// The glimpse that fills the stage.
+pub fn Round.close_up(self) -> Glimpse? {
+  match @phase {
+    :showing => @seen.last()
+    :replay => @tangle()?.glimpse
+    else => none
+  }
+}
+
+// The garments that are still on, from the outermost in.
+pub fn Round.worn(self) -> List<Garment> {
+  @outfit.hidden.filter(garment => not @answer[..@removed].has(garment))
+}
+
+pub fn Round.stars(self) -> Int { max(1, 3 - @tangles) }
+
+// `carry_on` ends a phase that runs by the clock.
+pub type Command = start_turn | carry_on | move(from: Size, to: Size) | undress | try_again
+
+// A command that doesn't suit the phase, such as a second click, does nothing.
+pub fn Round.apply(edit self, command: Command) {
+  // A glimpse counts as seen only by becoming the close-up.
+  claim @seen == old @seen or (@close_up() is some(glimpse) and @seen == old @seen + [glimpse])
+
+  // There's no second turn.
+  claim if @phase.is_watching() { (old @phase).is_watching() }
+  claim @outfit == old @outfit
+  claim @answer == old @answer or old @phase == :arranging
+
+  match (@phase, command) {
+    (:ready, :start_turn) | (:showing, :carry_on) => @phase = :turning
+    (:turning, :carry_on) => {
+      if @outfit.glimpses.get(@seen.size) is some(glimpse) {
+        @seen.push(glimpse)
+        @phase = :showing
+      } else {
+        @phase = :arranging
+      }
+    }
+    (:arranging, :move(from, to)) if from < @answer.size and to < @answer.size => {
+      garment = @answer.remove(from)
+      @answer.insert(to, garment)
+    }
+    (:arranging, :undress) => @reach_step(0)
+    (:undressing, :carry_on) => @reach_step(@removed + 1)
+    (:tangled, :carry_on) => @phase = :rewinding
+    (:rewinding, :carry_on) => @phase = :replay
+    (:replay, :try_again) => {
+      @removed = 0
+      @phase = :arranging
+    }
+    else => {}
+  }
+}
+
+fn Round.reach_step(edit self, step: Size) {
+  proved require not @phase.is_watching() and step <= @answer.size
+  proved require if first_tangle(@answer, @seen) is some(tangle) { step <= tangle.step }
+
+  @removed = step
+  if is_caught(@answer, @seen, step) {
+    @phase = :tangled
+    @tangles += 1
+  } else {
+    @phase = if step == @answer.size { :boarded } else { :undressing }
+  }
+}
+
+// The brief's rules, for any round that can be reached.
+pub proof fn is_fair(round: Round) {
+  claim every garment: Garment {
+    round.answer.count(it => it == garment) == if round.outfit.hidden.has(garment) { 1 } else { 0 }
+  }
+
+  claim if is_consistent(round.answer, round.seen) { not round.phase.is_stuck() }
+  claim if round.phase == :boarded { is_consistent(round.answer, round.outfit.glimpses) }
+  claim if round.answer == round.outfit.hidden { not round.phase.is_stuck() }
+  claim if round.phase == :replay {
+    round.tangle() is some(tangle)
+      and round.close_up() is some(glimpse)
+      and round.seen.has(glimpse)
+      and glimpse.shows(tangle.outer, tangle.inner)
+  }
+}
