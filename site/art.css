@@ -1,0 +1,34 @@
+/* What all the drawings share. They're inked like a cartoon. */
+.art { --ink: #262238; stroke: var(--ink); stroke-width: 2.4; stroke-linejoin: round; stroke-linecap: round }
+.art text { stroke: none; text-anchor: middle; font-weight: 800 }
+.art .line { fill: none }
+
+/* Patterns stop working if their <svg> has `display: none`. */
+.fabrics { position: absolute; width: 0; height: 0 }
+
+.swatch { display: inline-flex; align-items: center; gap: 0.6rem; font-weight: 600 }
+.swatch svg { width: var(--swatch, 2.25rem); height: var(--swatch, 2.25rem); flex: none }
+
+.skin { fill: var(--skin) }
+.hair { fill: var(--hair) }
+.blush { stroke: #f0605a; stroke-width: 13; opacity: 0.35 }
+.pupils { stroke-width: 6.5 }
+.shading { stroke: none }
+
+.backdrop { stroke: none }
+.sky { fill: light-dark(#c4e6f5, #47569a) }
+.clouds { stroke: light-dark(#fff, #6572b3); stroke-width: 32 }
+.tarmac { fill: light-dark(#aec3cf, #39426f) }
+.wall { fill: light-dark(#f7e9d2, #7a6f96) }
+.frames { stroke: light-dark(#fffaf0, #9c93b8); stroke-width: 12 }
+.floor { fill: light-dark(#dcc7a8, #8b7b90) }
+
+@media (prefers-reduced-motion: no-preference) {
+  .shifty { animation: shifty 4s infinite }
+}
+
+@keyframes shifty {
+  0%, 35%, 100% { translate: 0 }
+  40%, 65% { translate: 3.5px }
+  70%, 95% { translate: -3.5px }
+}
