@@ -14,6 +14,8 @@
 .blush { stroke: #f0605a; stroke-width: 13; opacity: 0.35 }
 .pupils { stroke-width: 6.5 }
 .shading { stroke: none }
+.peek { stroke-width: 1.8 }
+.cast-shadow { fill: none; stroke-width: 9; stroke-linecap: butt; opacity: 0.3 }
 
 .backdrop { stroke: none }
 .sky { fill: light-dark(#c4e6f5, #47569a) }

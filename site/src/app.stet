@@ -1,27 +1,35 @@
 import ./art/fabrics { Fabrics }
 import ./art/figure { Figure }
-import ./art/flat { Swatch }
-import ./art/gate { Gate }
 import ./art/head { Coloring }
 import ./art/shape { Shape }
-import ./rules/garments { Garment }
+import ./rules/packing { pack }
+import ./rules/travelers { Traveler }
 
 view Page() {
   <main>
     <Fabrics/>
-    <h1>"Eleven Layers at the Gate"</h1>
-    <svg
-      class="art"
-      viewBox="-400 -550 800 600"
-      width="800"
-      role="img"
-      aria-label="Edna at the gate"
-    >
-      <Gate city="Honolulu"/>
-      <Coloring traveler={:edna}>
-        <Figure traveler={:edna} worn={[:parka]} shape={Shape { layers: 11 }} mood={:innocent}/>
-      </Coloring>
-    </svg>
-    for garment in Garment.all { <Swatch garment={garment}/> }
+    for angle in [0, 30, 90, 180] {
+      for traveler in Traveler.all {
+        outfit = pack(traveler, 1).outfit
+        <svg
+          class="art"
+          id="pose-{traveler.name}-{angle}"
+          viewBox="-270 -490 540 500"
+          width="250"
+          role="img"
+          aria-label={traveler.first_name}
+        >
+          <Coloring traveler={traveler}>
+            <Figure
+              traveler={traveler}
+              worn={outfit.hidden}
+              untucked={outfit.glimpses}
+              shape={Shape { layers: traveler.layers, angle: F64(angle) }}
+              mood={:innocent}
+            />
+          </Coloring>
+        </svg>
+      }
+    }
   </main>
 }

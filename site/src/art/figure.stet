@@ -1,27 +1,42 @@
 // The traveler, in whatever they still have on.
 import ../rules/garments { Garment }
+import ../rules/glimpses { Glimpse }
 import ../rules/travelers { Traveler }
 import ./fabrics { Cloth }
 import ./head { Head, Mood }
+import ./peeks { Peek, overhang }
 import ./shape { Shape, Side, hem_y, neck_y }
 
-// `worn` goes from the outermost in.
-pub view Figure(traveler: Traveler, worn: [Garment], shape: Shape, mood: Mood) {
-  live sleeve = worn.first_where(garment => garment.has_sleeves())
-
+// `worn` goes from the outermost in, and `untucked` is what peeks out from under it.
+pub view Figure(
+  traveler: Traveler,
+  worn: [Garment],
+  untucked: [Glimpse],
+  shape: Shape,
+  mood: Mood,
+) {
   <g class="figure">
     for side in Side.all { <Leg shape={shape} side={side}/> }
-    for side in Side.all {
-      if not shape.arm(side).is_in_front { <Limb shape={shape} side={side} sleeve={@sleeve}/> }
-    }
+    <Arms worn={worn} untucked={untucked} shape={shape} in_front={false}/>
+    <Patches glimpses={untucked.filter(it => it.spot.edge == :hem)} shape={shape}/>
     <Body worn={worn} shape={shape}/>
+    <Patches
+      glimpses={untucked.filter(it => it.spot.edge is :neckline | :collar | :gap)}
+      shape={shape}
+    />
     <g transform="translate(0 {neck_y - 38.0})">
       <Head traveler={traveler} angle={shape.angle} mood={mood}/>
     </g>
-    for side in Side.all {
-      if shape.arm(side).is_in_front { <Limb shape={shape} side={side} sleeve={@sleeve}/> }
-    }
+    <Arms worn={worn} untucked={untucked} shape={shape} in_front={true}/>
   </g>
+}
+
+// Draws those of the glimpses that are on the near side of the body.
+view Patches(glimpses: [Glimpse], shape: Shape) {
+  for glimpse in glimpses {
+    place = shape.place(glimpse.spot)
+    if place.is_near_side() { <Peek glimpse={glimpse} transform={place.transform()}/> }
+  }
 }
 
 pub view Leg(shape: Shape, side: Side) {
@@ -49,10 +64,10 @@ pub view Body(worn: [Garment], shape: Shape) {
 }
 
 view Top(garment: Garment, shape: Shape) {
-  <clipPath id="torso"><path d={shape.torso()}/></clipPath>
+  <clipPath id="torso-{shape.layers}"><path d={shape.torso()}/></clipPath>
   <Cloth garment={garment}>
     // The cloth slides behind the outline, so the body seems to spin.
-    <g clip-path="url(#torso)">
+    <g clip-path="url(#torso-{shape.layers})">
       <rect
         x="-900"
         y="-350"
@@ -65,7 +80,11 @@ view Top(garment: Garment, shape: Shape) {
   </Cloth>
   if garment.cut is :coat | :shirt and shape.facing(0.0) > 0.0 {
     for y in [-226, -190, -154] {
-      <circle r="6" fill="#fffaf0" transform={shape.wrap(0.0, shape.girth() * 0.94, F64(y))}/>
+      <circle
+        r="6"
+        fill="#fffaf0"
+        transform={shape.wrap(0.0, shape.girth() * 0.94, F64(y)).transform()}
+      />
     }
   }
 }
@@ -82,17 +101,25 @@ view Accessory(garment: Garment, girth: F64) {
   </Cloth>
 }
 
-view Limb(shape: Shape, side: Side, sleeve: Garment?) {
-  live arm = shape.arm(side)
-
-  <g transform="translate({@arm.shoulder.x} {@arm.shoulder.y}) rotate({@arm.tilt})">
-    <rect class="skin" x="-10" y="-12" width="20" height={@arm.length + 20.0} rx="10"/>
-    <circle class="skin" cy={@arm.length + 12.0} r="15"/>
-    if sleeve is some(garment) {
+view Arms(worn: [Garment], untucked: [Glimpse], shape: Shape, in_front: Bool) {
+  for side in Side.all {
+    arm = shape.arm(side)
+    if arm.is_in_front != in_front { continue }
+    hang = "translate({arm.shoulder.x} {arm.shoulder.y}) rotate({arm.tilt})"
+    cuffs = untucked.first_where(it => it.spot == side.cuff)
+    wrist = arm.length + overhang * F64(cuffs.map(it => it.layers.size - 1) else 0)
+    <g class="skin" transform={hang}>
+      <rect x="-10" y="-12" width="20" height={wrist + 20.0} rx="10"/>
+      <circle cy={wrist + 12.0} r="15"/>
+    </g>
+    if cuffs is some(glimpse) {
+      <Peek glimpse={glimpse} transform={shape.place(side.cuff).transform()}/>
+    }
+    if worn.first_where(it => it.has_sleeves()) is some(garment) {
       wide = shape.sleeve()
       <Cloth garment={garment}>
-        <path d="M{-wide} 0a{wide} {wide} 0 0 1 {2.0 * wide} 0V{@arm.length}H{-wide}z"/>
+        <path transform={hang} d="M{-wide} 0A{wide} {wide} 0 0 1 {wide} 0V{arm.length}H{-wide}z"/>
       </Cloth>
     }
-  </g>
+  }
 }
