@@ -18,12 +18,21 @@
 .cast-shadow { fill: none; stroke-width: 9; stroke-linecap: butt; opacity: 0.3 }
 
 .backdrop { stroke: none }
-.sky { fill: light-dark(#c4e6f5, #47569a) }
-.clouds { stroke: light-dark(#fff, #6572b3); stroke-width: 32 }
-.tarmac { fill: light-dark(#aec3cf, #39426f) }
-.wall { fill: light-dark(#f7e9d2, #7a6f96) }
-.frames { stroke: light-dark(#fffaf0, #9c93b8); stroke-width: 12 }
-.floor { fill: light-dark(#dcc7a8, #8b7b90) }
+.sky { fill: #c4e6f5 }
+.clouds { stroke: #fff; stroke-width: 32 }
+.tarmac { fill: #aec3cf }
+.wall { fill: #f7e9d2 }
+.frames { stroke: #fffaf0; stroke-width: 12 }
+.floor { fill: #dcc7a8 }
+
+@media (prefers-color-scheme: dark) {
+  .sky { fill: #47569a }
+  .clouds { stroke: #6572b3 }
+  .tarmac { fill: #39426f }
+  .wall { fill: #7a6f96 }
+  .frames { stroke: #9c93b8 }
+  .floor { fill: #8b7b90 }
+}
 
 @media (prefers-reduced-motion: no-preference) {
   .shifty { animation: shifty 4s infinite }
@@ -34,3 +43,7 @@
   40%, 65% { translate: 3.5px }
   70%, 95% { translate: -3.5px }
 }
+
+.label { fill: #fffaf0 }
+.label text { fill: var(--ink); font-size: 18px; font-weight: 700 }
+.over { fill: white; font-size: 20px; font-style: italic }

@@ -2,3 +2,88 @@
 @import "./art.css";
 
 @palette { color: #cf402d; gray: warm }
+
+:root { --radius: 0.75rem; --font-size: 1rem; --sign: #262a4a; --amber: #ffd22e }
+body { background: #f3ede2; --paper: #fffdf8 }
+
+@media (prefers-color-scheme: dark) {
+  body { background: #17162a; --paper: #23223c }
+}
+
+main {
+  display: grid;
+  grid-template: auto minmax(0, 1fr) / minmax(0, 1fr) 24rem;
+  gap: 1rem;
+  box-sizing: border-box;
+  max-width: 90rem;
+  height: clamp(34rem, 100dvh, 56rem);
+  margin: auto;
+  padding: 1rem;
+}
+
+main > header {
+  grid-column: 1 / -1;
+  display: flex;
+  align-items: center;
+  justify-content: space-between;
+  gap: 0.5rem 1rem;
+  padding: 0.5rem 0.5rem 0.5rem 1.25rem;
+  border-radius: 1rem;
+  background: var(--sign);
+  color: white;
+}
+
+h1 { margin: 0; color: var(--amber); font-size: 1.6rem; font-weight: 800; line-height: 1.1 }
+h1 span { color: white; font-weight: 400; white-space: nowrap }
+
+#stage { width: 100%; height: 100%; border-radius: 1rem; user-select: none }
+
+.panel {
+  display: flex;
+  flex-direction: column;
+  gap: 0.6rem;
+  padding: 1.25rem 1.25rem 0;
+  overflow-y: auto;
+  border-radius: 1rem;
+  background: var(--paper);
+}
+
+.panel :is(h2, h3, p, ol, ul, dl) { margin: 0 }
+.panel h2 { font-size: 1.5rem; font-weight: 800; line-height: 1.15 }
+.panel .lead { font-size: 1.1rem }
+.panel .caption { font-size: 1.3rem; line-height: 1.45 }
+
+.panel > footer {
+  position: sticky;
+  bottom: 0;
+  display: flex;
+  flex-wrap: wrap;
+  gap: 0.5rem;
+  margin-top: auto;
+  padding: 0.4rem 0 1.25rem;
+  background: var(--paper);
+}
+
+.panel > footer p { width: 100%; font-size: 0.9rem }
+.panel > footer button { flex: 1; min-height: 2.9rem; font-size: 1rem; font-weight: 700; white-space: nowrap }
+
+.panel .steps { display: grid; gap: 1.1rem; margin-top: 1rem; padding: 0; list-style: none; counter-reset: step }
+.steps li { position: relative; margin: 0; padding-left: 3rem; counter-increment: step }
+.steps strong { display: block }
+
+.steps li::before {
+  content: counter(step);
+  position: absolute;
+  left: 0;
+  width: 2.2rem;
+  border-radius: 0.5rem;
+  background: var(--amber);
+  color: var(--sign);
+  font-weight: 800;
+  line-height: 2.2rem;
+  text-align: center;
+}
+
+.meters { display: flex; gap: 0.25rem }
+.meters span { flex: 1; height: 0.5rem; overflow: hidden; border-radius: 1rem; background: #8884 }
+.meters i { display: block; height: 100%; background: var(--primary) }

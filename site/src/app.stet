@@ -1,35 +1,21 @@
 import ./art/fabrics { Fabrics }
-import ./art/figure { Figure }
-import ./art/head { Coloring }
-import ./art/shape { Shape }
-import ./rules/packing { pack }
-import ./rules/travelers { Traveler }
+import ./game
+import ./views/stage { Stage }
+import ./views/watching { Introduction, Watching }
 
 view Page() {
   <main>
     <Fabrics/>
-    for angle in [0, 30, 90, 180] {
-      for traveler in Traveler.all {
-        outfit = pack(traveler, 1).outfit
-        <svg
-          class="art"
-          id="pose-{traveler.name}-{angle}"
-          viewBox="-270 -490 540 500"
-          width="250"
-          role="img"
-          aria-label={traveler.first_name}
-        >
-          <Coloring traveler={traveler}>
-            <Figure
-              traveler={traveler}
-              worn={outfit.hidden}
-              untucked={outfit.glimpses}
-              shape={Shape { layers: traveler.layers, angle: F64(angle) }}
-              mood={:innocent}
-            />
-          </Coloring>
-        </svg>
+    <header>
+      <h1>"Eleven Layers " <span>"at the Gate"</span></h1>
+    </header>
+    <Stage/>
+    <section class="panel">
+      match game.round.phase {
+        :ready => <Introduction/>
+        :turning | :showing => <Watching/>
+        else => <h2>"What comes off first?"</h2>
       }
-    }
+    </section>
   </main>
 }

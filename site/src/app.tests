@@ -1,11 +1,63 @@
-import test_tabs { css, open_tab }
+import test_tabs { css, wait }
+import ./helpers { heading, labels, open_milo, wait_for }
 import ./rules/garments { Garment }
 
-test "a glimpse is painted from the inside out, and only on the near side" with test_tabs {
-  tab = open_tab("/")
-  expect tab.count(css("#pose-milo-0 [data-spot=seam]")) == 0
+with test_tabs
+
+test "the turn shows each glimpse, and then everything is tucked away" {
+  tab = open_milo()
+  tab.click("Turn around")
+  wait_for(tab, "Glimpse 1 of 3")
+  expect labels(tab) == ["Dotted blouse", "Starry pajama top", "Yellow raincoat"]
+  expect tab.is_visible(
+    "At the right cuff: the dotted blouse over the starry pajama top over the yellow raincoat."
+  )
+  wait_for(tab, "Glimpse 2 of 3")
+  expect labels(tab) == ["Dotted blouse", "Starry pajama top", "Checkered vest"]
+  wait_for(tab, "Glimpse 3 of 3")
+  expect labels(tab) == ["Dotted blouse", "Checkered vest", "Yellow raincoat"]
+  expect tab.count(css(".peek")) == 3
+  wait_for(tab, "What comes off first?")
+  expect labels(tab).is_empty() and tab.count(css(".peek")) == 0
+  expect not tab.is_visible("Turn around")
+}
+
+test "a glimpse is painted from the inside out, and only on the near side" {
+  tab = open_milo()
+  expect tab.count(css("[data-spot=seam]")) == 0
+  tab.click("Turn around")
+  wait_for(tab, "Glimpse 3 of 3")
   for at, garment in [Garment.raincoat, :vest, :blouse] {
-    band = css("#pose-milo-180 [data-spot=seam] > :nth-child({at + 1})")
+    band = css("[data-spot=seam] > :nth-child({at + 1})")
     expect tab.attribute(band, "fill") == "url(#cloth-{Int(garment)})"
   }
+}
+
+test "a glimpse waits while the game is paused or the tab is hidden" {
+  tab = open_milo()
+  tab.click("Turn around")
+  wait_for(tab, "Glimpse 1 of 3")
+  tab.click("Pause")
+  wait(1m)
+  tab.click("Resume")
+  wait(1s)
+  tab.hide()
+  wait(1m)
+  tab.show()
+  wait(1s)
+  expect heading(tab) == "Glimpse 1 of 3"
+  wait_for(tab, "Glimpse 2 of 3")
+}
+
+test "a glimpse can be skipped, but not before there's been time to see it" {
+  tab = open_milo()
+  tab.click("Turn around")
+  tab.press_in("Got it", "enter")
+  expect heading(tab) == "Turning…"
+  wait_for(tab, "Glimpse 1 of 3")
+  tab.press("enter")
+  expect heading(tab) == "Glimpse 1 of 3"
+  wait(1.2s)
+  tab.press("enter")
+  expect heading(tab) == "Turning…"
 }

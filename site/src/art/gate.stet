@@ -38,7 +38,7 @@ view Sign(city: Str) {
 }
 
 view Desk() {
-  <g transform="translate(318 -44)">
+  <g class="desk" transform="translate(284 -52) scale(0.85)">
     <path d="M-44-120q0-76 44-76t44 76z" fill="#33407a"/>
     <path d="M-14-194h28l-14 30z" fill="#e8604c"/>
     <circle cy="-222" r="31" fill="#dca47a"/>
