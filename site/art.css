@@ -36,7 +36,12 @@
 
 @media (prefers-reduced-motion: no-preference) {
   .shifty { animation: shifty 4s infinite }
+  .bubble { animation: pop 0.35s ease-out }
+  .cheering .figure { animation: hop 0.3s ease-out 10 alternate }
 }
+
+@keyframes pop { from { scale: 0 } 70% { scale: 1.08 } }
+@keyframes hop { to { translate: 0 -26px } }
 
 @keyframes shifty {
   0%, 35%, 100% { translate: 0 }
@@ -45,5 +50,5 @@
 }
 
 .label { fill: #fffaf0 }
-.label text { fill: var(--ink); font-size: 18px; font-weight: 700 }
+.label text, .bubble text { fill: var(--ink); font-size: 18px; font-weight: 700 }
 .over { fill: white; font-size: 20px; font-style: italic }

@@ -87,3 +87,41 @@ h1 span { color: white; font-weight: 400; white-space: nowrap }
 .meters { display: flex; gap: 0.25rem }
 .meters span { flex: 1; height: 0.5rem; overflow: hidden; border-radius: 1rem; background: #8884 }
 .meters i { display: block; height: 100%; background: var(--primary) }
+
+.panel h2:focus { outline: none }
+.end-mark { display: flex; justify-content: space-between; color: var(--muted-foreground); font-size: 0.78rem }
+.end-mark b { letter-spacing: 0.06em; text-transform: uppercase }
+
+.rack { display: grid; flex: none; gap: 0.25rem; padding: 0; list-style: none; --swatch: 2.1rem }
+
+.rack > li {
+  display: flex;
+  align-items: center;
+  gap: 0.5rem;
+  box-sizing: border-box;
+  height: 2.45rem;
+  margin: 0;
+  padding: 0 0.5rem;
+  border: 1px solid var(--border);
+  border-radius: 0.6rem;
+  background: var(--paper);
+}
+
+/* A short list has room for larger rows. */
+.rack:not(:has(li:nth-child(8))) > li { height: 3.5rem; --swatch: 3rem }
+.rack > li > svg { width: 1.75rem }
+.rack > .off { background: #2fa36b26 }
+.rack > .pulling { border-color: #d9a400; background: #ffd22e40 }
+
+.pass { flex: none; overflow: hidden; border: 2px solid var(--sign); border-radius: 0.75rem; background: #ffd22e22 }
+.pass p { display: flex; align-items: center; justify-content: space-between; padding: 0.2rem 0.9rem; background: var(--sign); color: white; font-weight: 700 }
+.pass .stars { font-size: 1.6rem }
+.pass dl { display: flex; justify-content: space-between; gap: 0.5rem; padding: 0.7rem 0.9rem }
+.pass dl > div { display: block }
+.pass dt { font-size: 0.7rem; text-transform: uppercase }
+.pass dd { margin: 0; font-size: 1.1rem; font-weight: 800 }
+.stars { color: var(--amber) }
+
+.really-worn { columns: 2; column-gap: 1.6rem; padding-left: 1.3rem; font-size: 0.78rem; --swatch: 1.7rem }
+.really-worn li { margin: 0 0 0.2rem; break-inside: avoid }
+.really-worn .swatch { gap: 0.25rem; vertical-align: middle }

@@ -1,5 +1,7 @@
 import ./art/fabrics { Fabrics }
 import ./game
+import ./views/arranging { Arranging, Undressing }
+import ./views/boarding { Boarding }
 import ./views/stage { Stage }
 import ./views/watching { Introduction, Watching }
 
@@ -14,7 +16,9 @@ view Page() {
       match game.round.phase {
         :ready => <Introduction/>
         :turning | :showing => <Watching/>
-        else => <h2>"What comes off first?"</h2>
+        :arranging => <Arranging/>
+        :undressing | :tangled | :rewinding | :replay => <Undressing/>
+        :boarded => <Boarding/>
       }
     </section>
   </main>

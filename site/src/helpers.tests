@@ -1,5 +1,6 @@
 // Steps that the page tests share.
 import test_tabs { BrowserTab, becomes_true, css, open_tab }
+import ./rules/garments { Garment }
 
 // Milo wears a blouse, a pajama top, a vest and a raincoat, and only that order works.
 pub fn open_milo() -> BrowserTab { open_game("/") }
@@ -17,3 +18,28 @@ pub fn wait_for(tab: BrowserTab, title: Str) {
 }
 
 pub fn labels(tab: BrowserTab) -> List<Text> { tab.texts(css(".label text")) }
+
+pub fn watch_the_turn(tab: BrowserTab) {
+  tab.click("Turn around")
+  wait_for(tab, "What comes off first?")
+}
+
+pub fn rack(tab: BrowserTab) -> List<Text> { tab.texts(css(".rack .swatch")) }
+
+// Sorts the list with the keyboard.
+pub fn arrange(tab: BrowserTab, order: [Garment]) {
+  for to, garment in order {
+    from = rack(tab).find(garment.label) else panic("{garment.label} isn't listed")
+    if from == to { continue }
+    tab.press_in(css(".rack li:nth-child({from + 1}) button"), "space")
+    for _ in to..from { tab.press("up") }
+    tab.press("space")
+  }
+
+  expect rack(tab) == order.map(garment => "{garment.label}")
+}
+
+// The garments whose cloth is drawn in a part of the page, in the order of `Garment.all`.
+pub fn cloths(tab: BrowserTab, part: Str) -> List<Garment> {
+  Garment.all.filter(it => tab.count(css("{part} [fill='url(#cloth-{Int(it)})']")) > 0)
+}

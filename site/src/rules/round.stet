@@ -67,9 +67,11 @@ pub fn Round.close_up(self) -> Glimpse? {
   }
 }
 
-// The garments that are still on, from the outermost in.
+// The garments that are still on, from the outermost in, as they're drawn. As far as the answer is
+// possible it stands in for the hidden order, so that what comes off next is always on top.
 pub fn Round.worn(self) -> List<Garment> {
-  @outfit.hidden.filter(garment => not @answer[..@removed].has(garment))
+  possible = @answer[..first_tangle(@answer, @seen)?.step else @answer.size]
+  possible[@removed..].list() + @outfit.hidden.filter(garment => not possible.has(garment))
 }
 
 pub fn Round.stars(self) -> Int { max(1, 3 - @tangles) }

@@ -1,6 +1,17 @@
 // The sentences that say what's happening.
 import ../rules/glimpses { Glimpse }
+import ../rules/round { Round }
+import ../rules/travelers { Traveler }
 
 pub fn describe(glimpse: Glimpse) -> Text {
   "At the {glimpse.spot.label}: {glimpse.layers.map(garment => garment.phrase()).join(" over ")}."
+}
+
+pub fn remark(round: Round, traveler: Traveler) -> Text? {
+  match round.phase {
+    :ready => traveler.excuse
+    :arranging => if round.tangles == 0 { "There. All tucked in." } else { "That never happened." }
+    :boarded => "I have elbows!"
+    else => none
+  }
 }

@@ -1,0 +1,38 @@
+import test_tabs { becomes_true, css, wait }
+import ./helpers { arrange, cloths, open_milo, rack, wait_for, watch_the_turn }
+
+with test_tabs
+
+test "the right order comes off a garment at a time, and earns a boarding pass" {
+  tab = open_milo()
+  watch_the_turn(tab)
+  expect rack(tab) == ["Starry pajama top", "Yellow raincoat", "Dotted blouse", "Checkered vest"]
+  expect cloths(tab, ".figure") == [:blouse] and cloths(tab, ".rack li:first-child") == [:pajamas]
+  arrange(tab, [:blouse, :pajamas, :vest, :raincoat])
+  tab.click("Undress in this order")
+  expect becomes_true(5s, () => tab.is_visible("2 of 4 off"))
+  expect tab.texts(css(".off")) == ["Dotted blouse", "Starry pajama top"]
+  expect cloths(tab, ".suitcase") == [:blouse, :pajamas]
+
+  // The vest has no sleeves, so the raincoat's show.
+  expect cloths(tab, ".figure") == [:raincoat, :vest]
+
+  wait_for(tab, "Cleared to board!")
+  expect cloths(tab, ".figure").is_empty() and cloths(tab, ".suitcase").size == 4
+  expect tab.texts(css(".pass dd, .pass .stars")) == ["★★★", "Milo", "Lisbon", "4", "0"]
+  expect tab.is_visible("Of 24 possible orders, just 1 fit what you saw.")
+  expect tab.is_visible("Yours is exactly how Milo wore them.")
+}
+
+test "a garment can be dragged, and a move that's abandoned changes nothing" {
+  tab = open_milo()
+  watch_the_turn(tab)
+  tab.drag(css(".rack li:nth-child(1)"), css(".end-mark:last-of-type"))
+  wait(1s)
+  moved: List<Text> = ["Yellow raincoat", "Dotted blouse", "Checkered vest", "Starry pajama top"]
+  expect rack(tab) == moved
+  tab.press_in(css(".rack li:nth-child(1) button"), "space")
+  tab.press("down")
+  tab.press("escape")
+  expect rack(tab) == moved
+}

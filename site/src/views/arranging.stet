@@ -1,0 +1,41 @@
+// The panel while the player sorts the garments, and while they come off.
+import icons { Icon }
+import extra/sortable { Sortable }
+import ../art/flat { Swatch }
+import ../game
+
+pub view Arranging() {
+  <h2 tabindex="-1" autofocus>"What comes off first?"</h2>
+  <p class="end-mark"><b>"Outermost"</b>"Drag, or tap a handle and then a place"</p>
+  <Sortable
+    class="rack"
+    items={game.round.answer}
+    id={garment => garment}
+    name={garment => garment.label}
+    label="Garments, from outermost to innermost"
+    on.move={game.play(:move(value.from.index, value.to.index))}
+  >
+    view row(garment) { <Swatch garment={garment}/> }
+  </Sortable>
+  <p class="end-mark"><b>"Innermost"</b></p>
+  <footer>
+    <button class="primary" on.click={game.play(:undress)}>"Undress in this order"</button>
+  </footer>
+}
+
+pub view Undressing() {
+  live removed = game.round.removed
+
+  <h2 tabindex="-1" autofocus>"Here goes…"</h2>
+  <p class="end-mark">
+    <b>"Outermost"</b><span role="status">"{@removed} of {game.round.answer.size} off"</span>
+  </p>
+  <ol class="rack">
+    for step, garment in game.round.answer key garment {
+      <li class.off={step < @removed} class.pulling={step == @removed}>
+        if step < @removed { <Icon name={icons.check}/> } else { <Icon name={icons.dot}/> }
+        <Swatch garment={garment}/>
+      </li>
+    }
+  </ol>
+}

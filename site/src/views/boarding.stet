@@ -1,0 +1,44 @@
+// The panel once every garment is off.
+import ../art/flat { Swatch }
+import ../game
+import ../rules/counting { count_all_orders, count_good_orders }
+
+pub view Boarding() {
+  live outfit = game.round.outfit
+  live good_orders = count_good_orders(@outfit.hidden, game.round.seen)
+  live all_orders = count_all_orders(@outfit.hidden.size)
+
+  <h2 tabindex="-1" autofocus>"Cleared to board!"</h2>
+  <Pass/>
+  <p>
+    "Of {@all_orders.with_commas()} possible orders, just {@good_orders.with_commas()} fit what you saw."
+  </p>
+  if game.round.answer == @outfit.hidden {
+    <p>"Yours is exactly how {game.traveler.first_name} wore them."</p>
+  } else {
+    <p>"Yours is one, though {game.traveler.first_name} really wore them like this:"</p>
+    <ol class="really-worn">
+      for garment in @outfit.hidden { <li><Swatch garment={garment}/></li> }
+    </ol>
+  }
+}
+
+view Pass() {
+  <div class="pass">
+    <p>"Boarding pass"<Stars count={game.round.stars()}/></p>
+    <dl>
+      <div><dt>"Name"</dt><dd>{game.traveler.first_name}</dd></div>
+      <div><dt>"To"</dt><dd>{game.traveler.city}</dd></div>
+      <div><dt>"Layers"</dt><dd>{game.round.removed}</dd></div>
+      <div><dt>"Tangles"</dt><dd>{game.round.tangles}</dd></div>
+    </dl>
+  </div>
+}
+
+pub view Stars(count: Int) {
+  <span class="stars" role="img" aria-label="{count} of 3 stars">
+    for star in 1..=3 {
+      if star <= count { "★" } else { "☆" }
+    }
+  </span>
+}
