@@ -16,6 +16,10 @@
 .shading { stroke: none }
 .peek { stroke-width: 1.8 }
 .cast-shadow { fill: none; stroke-width: 9; stroke-linecap: butt; opacity: 0.3 }
+.glow { fill: none }
+.kicking { transform-origin: 23px -140px; rotate: -58deg }
+.dangling { rotate: -44deg }
+.flailing { transform-origin: 0 -360px }
 
 .backdrop { stroke: none }
 .sky { fill: #c4e6f5 }
@@ -36,11 +40,18 @@
 
 @media (prefers-reduced-motion: no-preference) {
   .shifty { animation: shifty 4s infinite }
+  .knot { animation: stagger 1.3s ease-in-out infinite alternate, hop 0.22s ease-out infinite alternate }
+  .kicking, .dangling { animation: kick 0.3s ease-in-out infinite alternate }
+  .flailing { animation: stagger 0.18s infinite alternate }
+  .glow, .sweat { animation: throb 0.6s infinite alternate }
   .bubble { animation: pop 0.35s ease-out }
   .cheering .figure { animation: hop 0.3s ease-out 10 alternate }
 }
 
 @keyframes pop { from { scale: 0 } 70% { scale: 1.08 } }
+@keyframes stagger { from { rotate: -8deg } to { rotate: 6deg } }
+@keyframes kick { to { rotate: -12deg } }
+@keyframes throb { to { opacity: 0.45 } }
 @keyframes hop { to { translate: 0 -26px } }
 
 @keyframes shifty {
@@ -51,4 +62,5 @@
 
 .label { fill: #fffaf0 }
 .label text, .bubble text { fill: var(--ink); font-size: 18px; font-weight: 700 }
+.overlooked .label rect { stroke: #ff3b2f; stroke-width: 5 }
 .over { fill: white; font-size: 20px; font-style: italic }

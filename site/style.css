@@ -125,3 +125,7 @@ h1 span { color: white; font-weight: 400; white-space: nowrap }
 .really-worn { columns: 2; column-gap: 1.6rem; padding-left: 1.3rem; font-size: 0.78rem; --swatch: 1.7rem }
 .really-worn li { margin: 0 0 0.2rem; break-inside: avoid }
 .really-worn .swatch { gap: 0.25rem; vertical-align: middle }
+
+.evidence { display: grid; gap: 0.25rem; padding: 0.9rem 1rem; border: 2px solid var(--primary); border-radius: 0.75rem; --swatch: 3.5rem }
+.evidence h3 { font-size: 0.95rem; color: var(--primary-text) }
+.evidence em { padding-left: calc(var(--swatch) + 0.6rem) }

@@ -3,6 +3,7 @@ import ./game
 import ./views/arranging { Arranging, Undressing }
 import ./views/boarding { Boarding }
 import ./views/stage { Stage }
+import ./views/stuck { Stuck }
 import ./views/watching { Introduction, Watching }
 
 view Page() {
@@ -17,7 +18,10 @@ view Page() {
         :ready => <Introduction/>
         :turning | :showing => <Watching/>
         :arranging => <Arranging/>
-        :undressing | :tangled | :rewinding | :replay => <Undressing/>
+        :undressing => <Undressing/>
+        :tangled | :rewinding | :replay => {
+          if game.round.tangle() is some(tangle) { <Stuck tangle={tangle}/> }
+        }
         :boarded => <Boarding/>
       }
     </section>

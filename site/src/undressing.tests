@@ -1,5 +1,5 @@
 import test_tabs { becomes_true, css, wait }
-import ./helpers { arrange, cloths, open_milo, rack, wait_for, watch_the_turn }
+import ./helpers { arrange, cloths, labels, open_milo, rack, wait_for, watch_the_turn }
 
 with test_tabs
 
@@ -35,4 +35,39 @@ test "a garment can be dragged, and a move that's abandoned changes nothing" {
   tab.press("down")
   tab.press("escape")
   expect rack(tab) == moved
+}
+
+test "a wrong order tangles at its first impossible step, and the replay shows why" {
+  tab = open_milo()
+  watch_the_turn(tab)
+  arrange(tab, [:blouse, :raincoat, :vest, :pajamas])
+  tab.click("Undress in this order")
+  wait_for(tab, "Tangled at step 2!")
+  expect tab.is_visible(
+    "Milo pulled at the yellow raincoat with the checkered vest still on top of it."
+  )
+  expect cloths(tab, ".caught") == [:raincoat] and cloths(tab, ".coils") == [:vest]
+  expect cloths(tab, ".suitcase") == [:blouse]
+
+  expect becomes_true(10s, () => tab.is_visible("Fix my order"))
+  expect labels(tab) == ["Checkered vest", "Yellow raincoat"]
+  expect tab.texts(css(".evidence .swatch")) == labels(tab)
+  expect tab.is_visible("You saw it in glimpse 3, at the split seam")
+  vest_edge = tab.attribute(css("[data-spot=seam] > :nth-child(2) .cast-shadow"), "d")
+  expect vest_edge is not none and tab.attribute(css(".glow > :first-child"), "d") == vest_edge
+}
+
+test "after a tangle the order is kept for mending, and the pass has a star less" {
+  tab = open_milo()
+  watch_the_turn(tab)
+  arrange(tab, [:blouse, :vest, :pajamas, :raincoat])
+  tab.click("Undress in this order")
+  expect becomes_true(10s, () => tab.is_visible("Fix my order"))
+  tab.click("Fix my order")
+  expect rack(tab) == ["Dotted blouse", "Checkered vest", "Starry pajama top", "Yellow raincoat"]
+  expect tab.count(css(".peek")) == 0 and cloths(tab, ".suitcase").is_empty()
+  arrange(tab, [:blouse, :pajamas, :vest, :raincoat])
+  tab.click("Undress in this order")
+  wait_for(tab, "Cleared to board!")
+  expect tab.texts(css(".pass dd, .pass .stars")) == ["★★☆", "Milo", "Lisbon", "4", "1"]
 }

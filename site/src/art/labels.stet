@@ -1,6 +1,7 @@
 // Names the garments in a close-up, with a line to each.
 import ../rules/garments { Garment }
 import ../rules/glimpses { Glimpse }
+import ../rules/judge { Tangle }
 import ./camera { spotlight }
 import ./flat { Flat }
 import ./peeks { band }
@@ -9,16 +10,32 @@ import ./shape { Placement, Point }
 const left_edge = 52.0
 const spacing = 92.0
 
-pub view Labels(glimpse: Glimpse, patch: Placement, camera: Placement) {
-  <g class="labels">
-    for depth, garment in glimpse.layers key garment {
-      y = spotlight.y + spacing * (F64(depth) - F64(glimpse.layers.size - 1) / 2.0)
-      <Label garment={garment} y={y} pin={camera.locate(patch.locate(band(glimpse, depth).pin))}/>
-      if depth > 0 {
+// In a replay, only the two garments of the `tangle` are named, and the edge between them glows.
+pub view Labels(glimpse: Glimpse, tangle: Tangle?, patch: Placement, camera: Placement) {
+  live named = tangle.map(it => [it.outer, it.inner].list()) else glimpse.layers
+
+  <g class.overlooked={tangle is not none}>
+    for row, garment in @named key garment {
+      depth = glimpse.layers.find(garment) else continue
+      part = band(glimpse, depth)
+      y = spotlight.y + spacing * (F64(row) - F64(@named.size - 1) / 2.0)
+      if tangle?.outer == garment {
+        <g class="glow" transform="{camera.transform()} {patch.transform()}">
+          <path d={part.rim} stroke="white" stroke-width="6"/>
+          <path d={part.rim} stroke="#ff3b2f" stroke-width="3"/>
+        </g>
+      }
+      <Label garment={garment} y={y} pin={camera.locate(patch.locate(part.pin))}/>
+      if row > 0 {
         <text class="over" x={left_edge + 120.0} y={y - 40.0}>"over"</text>
       }
     }
   </g>
+}
+
+pub view ReplayBadge() {
+  <rect x="-76" y="-532" width="152" height="44" rx="22" fill="#cf402d" stroke="white"/>
+  <text y="-502" font-size="22" fill="white">"REPLAY"</text>
 }
 
 view Label(garment: Garment, y: F64, pin: Point) {

@@ -5,7 +5,8 @@ import ../art/camera
 import ../art/figure { Figure }
 import ../art/gate { Gate }
 import ../art/head { Coloring, Mood }
-import ../art/labels { Labels, Vignette }
+import ../art/knot { Knot }
+import ../art/labels { Labels, ReplayBadge, Vignette }
 import ../art/shape { Shape }
 import ../art/suitcase { Suitcase, Tossed, tugging }
 import ../game
@@ -32,8 +33,9 @@ pub view Stage() {
       <Coloring traveler={game.traveler}>
         match game.round.phase {
           :ready | :turning | :showing | :rewinding | :replay => <Untucked shape={@dressed}/>
-          :arranging | :tangled => <Tidy worn={game.round.worn()} reach={0.0} mood={:innocent}/>
+          :arranging => <Tidy worn={game.round.worn()} reach={0.0} mood={:innocent}/>
           :undressing => <Shedding progress={@progress}/>
+          :tangled => <Tangled/>
           :boarded => <g class="cheering"><Tidy worn={[]} reach={0.85} mood={:delighted}/></g>
         }
       </Coloring>
@@ -41,8 +43,14 @@ pub view Stage() {
     if remark(game.round, game.traveler) is some(words) { <Bubble words={words} key={words}/> }
     if @shot.closeness > 0.0 { <Vignette strength={@shot.closeness}/> }
     if game.round.close_up() is some(glimpse) {
-      <Labels glimpse={glimpse} patch={@dressed.place(glimpse.spot)} camera={@shot.placement()}/>
+      <Labels
+        glimpse={glimpse}
+        tangle={game.round.tangle()}
+        patch={@dressed.place(glimpse.spot)}
+        camera={@shot.placement()}
+      />
     }
+    if game.round.phase is :rewinding | :replay { <ReplayBadge/> }
   </svg>
 }
 
@@ -66,6 +74,13 @@ view Tidy(worn: [Garment], reach: F64, mood: Mood) {
 
   <Suitcase packed={game.round.answer[..game.round.removed]}/>
   <Figure traveler={game.traveler} worn={worn} untucked={[]} shape={@shape} mood={mood}/>
+}
+
+view Tangled() {
+  tangle = game.round.tangle() else return
+
+  <Suitcase packed={game.round.answer[..game.round.removed]}/>
+  <Knot tangle={tangle} worn={game.round.worn()}/>
 }
 
 view Shedding(progress: F64) {

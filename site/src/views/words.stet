@@ -3,6 +3,8 @@ import ../rules/glimpses { Glimpse }
 import ../rules/round { Round }
 import ../rules/travelers { Traveler }
 
+const cries = ["Mmmf! MMMF!", "It's dark in here!", "Whose arm is this?", "This is fine."]
+
 pub fn describe(glimpse: Glimpse) -> Text {
   "At the {glimpse.spot.label}: {glimpse.layers.map(garment => garment.phrase()).join(" over ")}."
 }
@@ -11,6 +13,7 @@ pub fn remark(round: Round, traveler: Traveler) -> Text? {
   match round.phase {
     :ready => traveler.excuse
     :arranging => if round.tangles == 0 { "There. All tucked in." } else { "That never happened." }
+    :tangled => cries[(round.tangles + round.removed) % cries.size]
     :boarded => "I have elbows!"
     else => none
   }
