@@ -129,3 +129,27 @@ h1 span { color: white; font-weight: 400; white-space: nowrap }
 .evidence { display: grid; gap: 0.25rem; padding: 0.9rem 1rem; border: 2px solid var(--primary); border-radius: 0.75rem; --swatch: 3.5rem }
 .evidence h3 { font-size: 0.95rem; color: var(--primary-text) }
 .evidence em { padding-left: calc(var(--swatch) + 0.6rem) }
+
+.challenge { display: flex; align-items: center; gap: 0.75rem }
+.challenge button { display: inline-flex; align-items: center; gap: 0.4rem }
+
+.queue { display: flex; gap: 0.25rem }
+
+.queue button {
+  display: grid;
+  grid-template-columns: auto auto;
+  align-items: center;
+  gap: 0 0.4rem;
+  width: auto;
+  padding: 0.3rem 0.6rem 0.3rem 0.3rem;
+  border-radius: 0.7rem;
+  color: white;
+  font-size: 0.8rem;
+  line-height: 1.2;
+  white-space: nowrap;
+}
+
+.queue button:hover { background: #fff2 }
+.queue button[aria-pressed="true"] { background: #fff2; box-shadow: inset 0 0 0 2px var(--amber) }
+.queue .portrait { grid-row: span 2; width: 2.5rem; height: 2.5rem; border-radius: 0.5rem; background: #c4e6f5 }
+.portrait .shifty { animation: none }

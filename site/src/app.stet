@@ -2,6 +2,7 @@ import ./art/fabrics { Fabrics }
 import ./game
 import ./views/arranging { Arranging, Undressing }
 import ./views/boarding { Boarding }
+import ./views/queue { Queue }
 import ./views/stage { Stage }
 import ./views/stuck { Stuck }
 import ./views/watching { Introduction, Watching }
@@ -11,6 +12,7 @@ view Page() {
     <Fabrics/>
     <header>
       <h1>"Eleven Layers " <span>"at the Gate"</span></h1>
+      <Queue/>
     </header>
     <Stage/>
     <section class="panel">

@@ -3,7 +3,7 @@ import test_tabs { BrowserTab, becomes_true, css, open_tab }
 import ./rules/garments { Garment }
 
 // Milo wears a blouse, a pajama top, a vest and a raincoat, and only that order works.
-pub fn open_milo() -> BrowserTab { open_game("/") }
+pub fn open_milo() -> BrowserTab { open_game("/?traveler=milo&outfit=1") }
 
 pub fn open_game(address: Str) -> BrowserTab {
   tab = open_tab(address)

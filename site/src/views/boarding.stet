@@ -2,6 +2,7 @@
 import ../art/flat { Swatch }
 import ../game
 import ../rules/counting { count_all_orders, count_good_orders }
+import ./challenge { Challenge }
 
 pub view Boarding() {
   live outfit = game.round.outfit
@@ -21,6 +22,13 @@ pub view Boarding() {
       for garment in @outfit.hidden { <li><Swatch garment={garment}/></li> }
     </ol>
   }
+  <Challenge/>
+  <footer>
+    <button on.click={game.call_up(game.traveler)}>"New outfit"</button>
+    if game.traveler.next() is some(next) {
+      <button class="primary" on.click={game.call_up(next)}>"Next: {next.layers} layers"</button>
+    }
+  </footer>
 }
 
 view Pass() {

@@ -17,6 +17,7 @@ pub view Stuck(tangle: Tangle) {
   </div>
   if @is_replay {
     <footer>
+      <button on.click={game.call_up(game.traveler)}>"New outfit"</button>
       <button class="primary" autofocus on.click={game.play(:try_again)}>
         <Icon name={icons.undo_2}/>"Fix my order"
       </button>
