@@ -13,7 +13,7 @@
 .hair { fill: var(--hair) }
 .blush { stroke: #f0605a; stroke-width: 13; opacity: 0.35 }
 .pupils { stroke-width: 6.5 }
-.shading { stroke: none }
+.shading { stroke: none; pointer-events: none }
 .peek { stroke-width: 1.8 }
 .cast-shadow { fill: none; stroke-width: 9; stroke-linecap: butt; opacity: 0.3 }
 .glow { fill: none }
@@ -60,7 +60,7 @@
   70%, 95% { translate: -3.5px }
 }
 
-.label { fill: #fffaf0 }
+.label { fill: #fffaf0; pointer-events: none }
 .label text, .bubble text { fill: var(--ink); font-size: 18px; font-weight: 700 }
 .overlooked .label rect { stroke: #ff3b2f; stroke-width: 5 }
 .over { fill: white; font-size: 20px; font-style: italic }

@@ -16,7 +16,7 @@ main {
   gap: 1rem;
   box-sizing: border-box;
   max-width: 90rem;
-  height: clamp(34rem, 100dvh, 56rem);
+  height: min(100dvh, 56rem);
   margin: auto;
   padding: 1rem;
 }
@@ -153,3 +153,31 @@ h1 span { color: white; font-weight: 400; white-space: nowrap }
 .queue button[aria-pressed="true"] { background: #fff2; box-shadow: inset 0 0 0 2px var(--amber) }
 .queue .portrait { grid-row: span 2; width: 2.5rem; height: 2.5rem; border-radius: 0.5rem; background: #c4e6f5 }
 .portrait .shifty { animation: none }
+
+/* At every size the panel scrolls and the page doesn't, so no glimpse is shown out of sight. */
+@media (max-width: 62rem), (max-height: 32rem) {
+  main { grid-template-columns: minmax(0, 1fr) 21rem; gap: 0.5rem; padding: 0.5rem }
+  main > header { padding: 0.3rem 0.3rem 0.3rem 1rem }
+  h1 { font-size: 1.2rem }
+  .queue button { padding: 0.2rem 0.4rem 0.2rem 0.2rem; font-size: 0.7rem }
+  .queue .portrait { width: 2rem; height: 2rem }
+  .panel { padding: 0.9rem 0.9rem 0; gap: 0.45rem }
+  .panel h2 { font-size: 1.2rem }
+  .panel :is(.lead, .caption) { font-size: 1rem }
+  .panel > footer { padding-bottom: 0.9rem }
+  .panel .steps { gap: 0.5rem; margin: 0; font-size: 0.85rem; line-height: 1.3 }
+  .panel .evidence { gap: 0; padding: 0.5rem 0.8rem; --swatch: 2rem }
+  .steps strong { display: inline; margin-right: 0.4rem }
+}
+
+@media (max-width: 52rem) and (orientation: portrait) {
+  main { grid-template: auto min(92vw, 44dvh) minmax(0, 1fr) / minmax(0, 1fr); height: 100dvh }
+  main.arranging { grid-template-rows: auto 34vw minmax(0, 1fr) }
+  main > header { flex-direction: column; gap: 0.3rem; padding: 0.5rem 0.3rem 0.3rem }
+}
+
+@media (max-width: 34rem) {
+  .queue button { grid-template-columns: auto; justify-items: center; padding: 0.25rem 0.5rem 0.1rem }
+  .arranging .queue { display: none }
+  .desk { translate: -40px 62px }
+}
