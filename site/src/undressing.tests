@@ -27,6 +27,7 @@ test "the right order comes off a garment at a time, and earns a boarding pass" 
 test "a garment can be dragged, and a move that's abandoned changes nothing" {
   tab = open_milo()
   watch_the_turn(tab)
+  expect tab.is_disabled("Move a garment first")
   tab.drag(css(".rack li:nth-child(1)"), css(".end-mark:last-of-type"))
   wait(1s)
   moved: List<Text> = ["Yellow raincoat", "Dotted blouse", "Checkered vest", "Starry pajama top"]
@@ -63,7 +64,8 @@ test "after a tangle the order is kept for mending, and the pass has a star less
   arrange(tab, [:blouse, :vest, :pajamas, :raincoat])
   tab.click("Undress in this order")
   expect becomes_true(10s, () => tab.is_visible("Fix my order"))
-  tab.click("Fix my order")
+  tab.double_click("Fix my order")
+  expect tab.is_disabled("Move a garment first")
   expect rack(tab) == ["Dotted blouse", "Checkered vest", "Starry pajama top", "Yellow raincoat"]
   expect tab.count(css(".peek")) == 0 and cloths(tab, ".suitcase").is_empty()
   arrange(tab, [:blouse, :pajamas, :vest, :raincoat])

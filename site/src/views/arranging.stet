@@ -5,6 +5,10 @@ import ../art/flat { Swatch }
 import ../game
 
 pub view Arranging() {
+  // The list always starts out wrong, so a stray click that handed it in would cost a star.
+  var first_order = game.round.answer
+  live is_untouched = game.round.answer == @first_order
+
   <h2 tabindex="-1" autofocus>"What comes off first?"</h2>
   <p class="end-mark"><b>"Outermost"</b>"Drag, or tap a handle and then a place"</p>
   <Sortable
@@ -19,7 +23,9 @@ pub view Arranging() {
   </Sortable>
   <p class="end-mark"><b>"Innermost"</b></p>
   <footer>
-    <button class="primary" on.click={game.play(:undress)}>"Undress in this order"</button>
+    <button class="primary" disabled={@is_untouched} on.click={game.play(:undress)}>
+      if @is_untouched { "Move a garment first" } else { "Undress in this order" }
+    </button>
   </footer>
 }
 
