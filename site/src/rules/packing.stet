@@ -25,12 +25,19 @@ pub fn pack(traveler: Traveler, seed: u32) -> Puzzle {
     outfit = dress(traveler, edit rng)
     var rack = copy outfit.hidden
     rng.shuffle(edit rack)
-    is_fair = outfit.hidden.all(garment => is_glimpsed(garment, outfit))
-      and outfit.glimpses.all(glimpse => glimpse.layers.size > traveler.depth)
-    if is_fair and first_tangle(rack, outfit.glimpses) is not none {
+    if is_worth_playing(outfit, traveler.depth)
+        and first_tangle(rack, outfit.glimpses) is not none {
       return Puzzle { outfit, rack }
     }
   }
+}
+
+// Every garment shows somewhere, and no glimpse is short of layers or repeats another.
+fn is_worth_playing(outfit: Outfit, depth: Size) -> Bool {
+  stacks = outfit.glimpses.map(glimpse => glimpse.layers)
+  outfit.hidden.all(garment => is_glimpsed(garment, outfit))
+    and stacks.all(stack => stack.size > depth)
+    and Set.of(stacks).size == stacks.size
 }
 
 // The top garment has sleeves, so it hides everything that isn't meant to peek out.

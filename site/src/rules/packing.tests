@@ -7,6 +7,7 @@ test "a puzzle has the layers and glimpses that its traveler promises" (
   expect outfit.glimpses.size == traveler.glimpses
   for glimpse in outfit.glimpses {
     expect glimpse.layers.size == traveler.depth + 1 and glimpse.layers[0] == outfit.hidden[0]
+    expect outfit.glimpses.count(other => other.layers == glimpse.layers) == 1
     expect glimpse.layers.all(garment => glimpse.spot.can_show(garment))
   }
 }
