@@ -111,6 +111,7 @@ h1 span { color: white; font-weight: 400; white-space: nowrap }
 .rack:not(:has(li:nth-child(8))) > li { height: 3.5rem; --swatch: 3rem }
 .rack > li > svg { width: 1.75rem }
 .rack > .off { background: #2fa36b26 }
+.rack > .knotted { border-color: var(--primary); background: #ff3b2f26 }
 .rack > .pulling { border-color: #d9a400; background: #ffd22e40 }
 
 .pass { flex: none; overflow: hidden; border: 2px solid var(--sign); border-radius: 0.75rem; background: #ffd22e22 }

@@ -1,5 +1,5 @@
-import test_tabs { css, wait }
-import ./helpers { heading, labels, open_milo, wait_for }
+import test_tabs { css, open_blank_tab, wait }
+import ./helpers { heading, labels, open_milo, wait_for, watch_the_turn }
 import ./rules/garments { Garment }
 
 with test_tabs
@@ -60,4 +60,26 @@ test "a glimpse can be skipped, but not before there's been time to see it" {
   wait(1.2s)
   tab.press("enter")
   expect heading(tab) == "Turning…"
+}
+
+test "with reduced motion, the camera cuts to a glimpse" {
+  tab = open_blank_tab()
+  tab.set_reduced_motion(true)
+  tab.visit("/")
+  tab.set_frame_rate(4)
+  tab.click("Turn around")
+  var shots = Set<Text>()
+  for _ in 0..12 {
+    _ = shots.add(tab.attribute(css("#stage > g:first-child"), "transform") else "")
+    wait(250ms)
+  }
+
+  expect heading(tab) == "Glimpse 1 of 3" and shots.size == 2
+}
+
+test "clicking about at random breaks nothing" {
+  set_time_limit(120s)
+  tab = open_milo()
+  if each(false, true) { watch_the_turn(tab) }
+  tab.run_random_steps(40)
 }

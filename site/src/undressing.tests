@@ -1,5 +1,5 @@
 import test_tabs { becomes_true, css, wait }
-import ./helpers { arrange, cloths, labels, open_milo, rack, wait_for, watch_the_turn }
+import ./helpers { arrange, cloths, labels, open_game, open_milo, rack, wait_for, watch_the_turn }
 
 with test_tabs
 
@@ -20,6 +20,7 @@ test "the right order comes off a garment at a time, and earns a boarding pass" 
   wait_for(tab, "Cleared to board!")
   expect cloths(tab, ".figure").is_empty() and cloths(tab, ".suitcase").size == 4
   expect tab.texts(css(".pass dd, .pass .stars")) == ["★★★", "Milo", "Lisbon", "4", "0"]
+  expect tab.has_text(css(".desk"), "WAIVED")
   expect tab.is_visible("Of 24 possible orders, just 1 fit what you saw.")
   expect tab.is_visible("Yours is exactly how Milo wore them.")
 }
@@ -49,6 +50,8 @@ test "a wrong order tangles at its first impossible step, and the replay shows w
   )
   expect cloths(tab, ".caught") == [:raincoat] and cloths(tab, ".coils") == [:vest]
   expect cloths(tab, ".suitcase") == [:blouse]
+  expect tab.texts(css(".knotted")) == ["Yellow raincoat", "Checkered vest"]
+  expect tab.has_text(css(".desk"), "$40")
 
   expect becomes_true(10s, () => tab.is_visible("Fix my order"))
   expect labels(tab) == ["Checkered vest", "Yellow raincoat"]
@@ -72,4 +75,22 @@ test "after a tangle the order is kept for mending, and the pass has a star less
   tab.click("Undress in this order")
   wait_for(tab, "Cleared to board!")
   expect tab.texts(css(".pass dd, .pass .stars")) == ["★★☆", "Milo", "Lisbon", "4", "1"]
+}
+
+test "an order that fits the glimpses is accepted, though it isn't the hidden one" {
+  set_time_limit(120s)
+  tab = open_game("/?traveler=edna&outfit=1")
+  watch_the_turn(tab)
+  arrange(tab, [
+    :sweater, :kilt, :blazer, :blouse, :bathrobe, :pajamas, :camisole, :shirt, :tutu, :parka,
+    :turtleneck,
+  ])
+  tab.click("Undress in this order")
+  wait_for(tab, "Cleared to board!")
+  expect tab.texts(css(".pass dd, .pass .stars")) == ["★★★", "Edna", "Honolulu", "11", "0"]
+  expect tab.is_visible("Of 39,916,800 possible orders, just 105 fit what you saw.")
+  really_worn = tab.texts(css(".really-worn li"))
+  expect really_worn.size == 11
+  expect really_worn[..4] == ["Striped sweater", "Dotted blouse", "Tartan kilt", "Tweed blazer"]
+  expect tab.texts(css("footer button")) == ["New outfit"]
 }

@@ -1,5 +1,5 @@
 // Where the camera is, and which way the traveler faces, at each moment of a round.
-import ../rules/glimpses { Glimpse }
+import ../rules/glimpses { Spot }
 import ../rules/round { Round }
 import ./shape { Placement, Point, Shape }
 
@@ -29,17 +29,19 @@ pub fn shot(round: Round, progress: F64) -> Shot {
   layers = round.outfit.hidden.size
   match round.phase {
     :turning => {
-      from = close_on(round.seen.last(), layers) else Shot {}
-      to = close_on(round.outfit.glimpses.get(round.seen.size), layers) else Shot { angle: 360.0 }
+      from = close_on(round.seen.last()?.spot, layers) else Shot {}
+      to = close_on(round.outfit.glimpses.get(round.seen.size)?.spot, layers)
+        else Shot { angle: 360.0 }
       swoop(from, to, progress)
     }
-    :rewinding => swoop(Shot {}, close_on(round.tangle()?.glimpse, layers) else Shot {}, progress)
-    else => close_on(round.close_up(), layers) else Shot {}
+    :rewinding =>
+      swoop(Shot {}, close_on(round.tangle()?.glimpse.spot, layers) else Shot {}, progress)
+    else => close_on(round.close_up()?.spot, layers) else Shot {}
   }
 }
 
-fn close_on(glimpse: Glimpse?, layers: Size) -> Shot? {
-  spot = try glimpse?.spot
+fn close_on(subject: Spot?, layers: Size) -> Shot? {
+  spot = try subject
   center = Point { x: 0.0, y: if spot.edge == :gap { 0.0 } else { 22.0 } }
   target = Shape { layers, angle: spot.angle }.place(spot).locate(center)
   Shot { angle: spot.angle, closeness: 1.0, target }

@@ -106,7 +106,7 @@ view Arms(worn: [Garment], untucked: [Glimpse], shape: Shape, in_front: Bool) {
     arm = shape.arm(side)
     if arm.is_in_front != in_front { continue }
     hang = "translate({arm.shoulder.x} {arm.shoulder.y}) rotate({arm.tilt})"
-    cuffs = untucked.first_where(it => it.spot == side.cuff)
+    cuffs: read Glimpse? = untucked.first_where(it => it.spot == side.cuff)
     wrist = arm.length + overhang * F64(cuffs.map(it => it.layers.size - 1) else 0)
     <g class="skin" transform={hang}>
       <rect x="-10" y="-12" width="20" height={wrist + 20.0} rx="10"/>

@@ -1,6 +1,6 @@
 // The departure gate. It's wider than any window, and the traveler stands at the origin.
 
-pub view Gate(city: Str) {
+pub view Gate(city: Str, is_fee_waived: Bool) {
   <g class="backdrop">
     <Runway/>
     <path class="wall" d="M-900-900H900V-474H-900zM-900-150H900V-60H-900z"/>
@@ -12,7 +12,7 @@ pub view Gate(city: Str) {
     <ellipse rx="120" ry="16" fill="#1c1740" opacity="0.16"/>
   </g>
   <Sign city={city}/>
-  <Desk/>
+  <Desk is_fee_waived={is_fee_waived}/>
 }
 
 view Runway() {
@@ -37,18 +37,23 @@ view Sign(city: Str) {
   </g>
 }
 
-view Desk() {
+view Desk(is_fee_waived: Bool) {
   <g class="desk" transform="translate(284 -52) scale(0.85)">
     <path d="M-44-120q0-76 44-76t44 76z" fill="#33407a"/>
     <path d="M-14-194h28l-14 30z" fill="#e8604c"/>
     <circle cy="-222" r="31" fill="#dca47a"/>
     <path d="M-32-236l6-26h52l6 26z" fill="#33407a"/>
-    <path class="line" d="M-22-224h14M2-224h14M-12-205h15"/>
+    <path class="line" d="M-22-224h14M2-224h14M-12-206q7 {if is_fee_waived { 9 } else { 0 }} 15 0"/>
     <path class="pupils" d="M-18-221v.1M6-221v.1"/>
     <rect x="-70" y="-126" width="140" height="126" fill="#fffaf0"/>
     <rect x="-80" y="-138" width="160" height="16" rx="5" fill="#e8604c"/>
     <text y="-88" font-size="17" fill="#262a4a">"BAG FEE"</text>
-    <text y="-48" font-size="40" fill="#cf402d">"$40"</text>
-    <text y="-22" font-size="11" fill="#59627c">"Worn items fly free"</text>
+    if is_fee_waived {
+      <text y="-52" font-size="28" fill="#1e7d4d">"WAIVED"</text>
+      <text y="-22" font-size="12" fill="#59627c">"Just this once"</text>
+    } else {
+      <text y="-48" font-size="40" fill="#cf402d">"$40"</text>
+      <text y="-22" font-size="12" fill="#59627c">"Worn items fly free"</text>
+    }
   </g>
 }

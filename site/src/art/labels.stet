@@ -21,8 +21,9 @@ pub view Labels(glimpse: Glimpse, tangle: Tangle?, patch: Placement, camera: Pla
       y = spotlight.y + spacing * (F64(row) - F64(@named.size - 1) / 2.0)
       if tangle?.outer == garment {
         <g class="glow" transform="{camera.transform()} {patch.transform()}">
+          <path d={part.rim} stroke-width="8"/>
           <path d={part.rim} stroke="white" stroke-width="6"/>
-          <path d={part.rim} stroke="#ff3b2f" stroke-width="3"/>
+          <path d={part.rim} stroke="#ff3b2f" stroke-width="3.5" stroke-dasharray="3 6"/>
         </g>
       }
       <Label garment={garment} y={y} pin={camera.locate(patch.locate(part.pin))}/>

@@ -72,7 +72,7 @@ pub view Peek(glimpse: Glimpse, transform: Str) {
     for depth, garment in reverse glimpse.layers key garment {
       part = band(glimpse, depth)
       <Cloth garment={garment}>
-        <path class="cast-shadow" d={part.rim}/>
+        <path class="cast-shadow" d={part.rim} pathLength="100" stroke-dasharray="0 5 90 5"/>
         <path d={part.cloth} fill-rule="evenodd"/>
       </Cloth>
     }

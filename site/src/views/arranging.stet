@@ -3,6 +3,7 @@ import icons { Icon }
 import extra/sortable { Sortable }
 import ../art/flat { Swatch }
 import ../game
+import ../rules/garments { Garment }
 
 pub view Arranging() {
   // The list always starts out wrong, so a stray click that handed it in would cost a star.
@@ -36,12 +37,33 @@ pub view Undressing() {
   <p class="end-mark">
     <b>"Outermost"</b><span role="status">"{@removed} of {game.round.answer.size} off"</span>
   </p>
+  <Checklist/>
+}
+
+// The player's order, with how far the traveler has got.
+pub view Checklist() {
   <ol class="rack">
     for step, garment in game.round.answer key garment {
-      <li class.off={step < @removed} class.pulling={step == @removed}>
-        if step < @removed { <Icon name={icons.check}/> } else { <Icon name={icons.dot}/> }
+      status = status_of(step, garment)
+      <li class={status.name}>
+        match status {
+          :off => <Icon name={icons.check}/>
+          :knotted => <Icon name={icons.x}/>
+          :pulling | :waiting => <Icon name={icons.dot}/>
+        }
         <Swatch garment={garment}/>
       </li>
     }
   </ol>
+}
+
+type Status = off | pulling | knotted | waiting
+
+fn status_of(step: Size, garment: Garment) -> Status {
+  if step < game.round.removed { return :off }
+  if game.round.tangle() is some(tangle) and [tangle.outer, tangle.inner].has(garment) {
+    return :knotted
+  }
+
+  if step == game.round.removed { :pulling } else { :waiting }
 }

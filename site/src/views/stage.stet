@@ -29,7 +29,7 @@ pub view Stage() {
     aria-label="{game.traveler.first_name} at the gate"
   >
     <g transform={@shot.placement().transform()}>
-      <Gate city={game.traveler.city}/>
+      <Gate city={game.traveler.city} is_fee_waived={game.round.phase == :boarded}/>
       <Coloring traveler={game.traveler}>
         match game.round.phase {
           :ready | :turning | :showing | :rewinding | :replay => <Untucked shape={@dressed}/>

@@ -3,6 +3,7 @@ import icons { Icon }
 import ../art/flat { Swatch }
 import ../game
 import ../rules/judge { Tangle }
+import ./arranging { Checklist }
 
 pub view Stuck(tangle: Tangle) {
   live is_replay = game.round.phase == :replay
@@ -22,6 +23,8 @@ pub view Stuck(tangle: Tangle) {
         <Icon name={icons.undo_2}/>"Fix my order"
       </button>
     </footer>
+  } else {
+    <Checklist/>
   }
 }
 

@@ -8,7 +8,8 @@ pub view Introduction() {
 
   <h2>"{@name} is wearing the whole suitcase."</h2>
   <p class="lead">
-    "That's {game.traveler.layers} layers, all to dodge the bag fee. Now they have to come off."
+    "That's {game.traveler.layers} layers, all to dodge the bag fee. "
+    "Get them all off, and the agent will waive it."
   </p>
   <ol class="steps">
     <li>
@@ -34,7 +35,13 @@ pub view Watching() {
   live close_up = game.round.close_up()
 
   <h2>
-    if @close_up is none { "Turning…" } else { "Glimpse {@seen} of {@total}" }
+    if @close_up is not none {
+      "Glimpse {@seen} of {@total}"
+    } else if game.is_paused {
+      "Paused"
+    } else {
+      "Turning…"
+    }
   </h2>
   <div class="meters" aria-hidden="true">
     for number in 1..=@total {

@@ -3,7 +3,7 @@ import ../rules/glimpses { Glimpse }
 import ../rules/round { Round }
 import ../rules/travelers { Traveler }
 
-const cries = ["Mmmf! MMMF!", "It's dark in here!", "Whose arm is this?", "This is fine."]
+const cries = ["Mmf! A little help?", "It's dark in here!", "Whose arm is this?", "This is fine."]
 
 pub fn describe(glimpse: Glimpse) -> Text {
   "At the {glimpse.spot.label}: {glimpse.layers.map(garment => garment.phrase()).join(" over ")}."
