@@ -1,13 +1,14 @@
 @import "stet/look";
 @import "./art.css";
 
-@palette { color: #cf402d; gray: warm }
+@palette { color: #cf402d; gray: cool }
 
 :root { --radius: 0.75rem; --font-size: 1rem; --sign: #262a4a; --amber: #ffd22e }
 body { background: #f3ede2; --paper: #fffdf8 }
 
 @media (prefers-color-scheme: dark) {
-  body { background: #17162a; --paper: #23223c }
+  body { background: #17162a; --paper: #23223c; --border: #454468 }
+  .swatch svg { border-radius: 0.4rem; background: #e9e5f5 }
 }
 
 main {
@@ -180,5 +181,9 @@ h1 span { color: white; font-weight: 400; white-space: nowrap }
 @media (max-width: 34rem) {
   .queue button { grid-template-columns: auto; justify-items: center; padding: 0.25rem 0.5rem 0.1rem }
   .arranging .queue { display: none }
-  .desk { translate: -40px 62px }
+}
+
+/* The desk comes forward when the stage is too narrow for it. */
+@media (max-aspect-ratio: 3 / 2) {
+  .desk { translate: -48px 62px }
 }

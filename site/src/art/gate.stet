@@ -19,7 +19,7 @@ view Runway() {
   <path class="sky" d="M-900-480H900V-140H-900z"/>
   <path class="clouds" d="M-400-340h90M-375-358h40M190-420h110M220-440h44M520-350h80M-640-410h90"/>
   <path class="tarmac" d="M-900-190H900V-140H-900z"/>
-  <g transform="translate(-290 -222)">
+  <g transform="translate(-254 -212) scale(0.76)">
     <path d="M-112-12l-16-52h22l44 50z" fill="#e8604c"/>
     <path d="M-120-18H70q40 4 48 28q-2 12-30 12H-70q-34-8-50-40z" fill="#fdfdff"/>
     <path d="M-56-2H66" stroke="#6d8fb5" stroke-width="7" stroke-dasharray="0 15"/>
