@@ -89,6 +89,15 @@ pub fn Round.apply(edit self, command: Command) {
   claim @outfit == old @outfit
   claim @answer == old @answer or old @phase == :arranging
 
+  // An answer that's handed in is played out, one garment at a time.
+  claim if old @phase == :arranging and command == :undress {
+    @removed == 0 and @phase is :undressing | :tangled
+  }
+
+  claim if old @phase == :undressing and command == :carry_on {
+    @removed == old @removed + 1 and @phase is :undressing | :tangled | :boarded
+  }
+
   match (@phase, command) {
     (:ready, :start_turn) | (:showing, :carry_on) => @phase = :turning
     (:turning, :carry_on) => {
