@@ -15,7 +15,9 @@ pub type Puzzle { pub readonly outfit: Outfit, pub readonly rack: List<Garment> 
   claim is_permutation(@rack, @outfit.hidden)
 
 pub fn pack(traveler: Traveler, seed: u32) -> Puzzle {
-  claim result.outfit.hidden.all(garment => is_glimpsed(garment, result.outfit))
+  claim every garment in result.outfit.hidden {
+    any glimpse in result.outfit.glimpses { glimpse.layers.has(garment) }
+  }
 
   // Nobody wins by leaving the list as it is.
   claim first_tangle(result.rack, result.outfit.glimpses) is not none

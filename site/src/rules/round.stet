@@ -1,7 +1,7 @@
 // One traveler's time at the gate, from their turn to their boarding.
 import ./garments { Garment }
 import ./glimpses { Glimpse }
-import ./judge { Tangle, first_tangle, is_consistent }
+import ./judge { Tangle, first_tangle, is_consistent, is_impossible }
 import ./outfits { Outfit }
 import ./packing { Puzzle }
 
@@ -49,6 +49,7 @@ fn is_caught(answer: [Garment], seen: [Glimpse], step: Int) -> Bool {
 
 pub fn Round.new(puzzle: Puzzle) -> Round {
   claim result.seen.is_empty() and result.phase == :ready
+  claim result.outfit == puzzle.outfit and result.answer == puzzle.rack
 
   Round { outfit: puzzle.outfit, answer: puzzle.rack }
 }
@@ -146,6 +147,12 @@ pub proof fn is_fair(round: Round) {
   claim if is_consistent(round.answer, round.seen) { not round.phase.is_stuck() }
   claim if round.phase == :boarded { is_consistent(round.answer, round.outfit.glimpses) }
   claim if round.answer == round.outfit.hidden { not round.phase.is_stuck() }
+  claim every step in 0..round.removed { not is_impossible(round.answer, step, round.seen) }
+  claim if round.phase.is_stuck() {
+    is_impossible(round.answer, round.removed, round.seen)
+      and round.tangle() == first_tangle(round.answer, round.seen)
+  }
+
   claim if round.phase == :replay {
     round.tangle() is some(tangle)
       and round.close_up() is some(glimpse)
