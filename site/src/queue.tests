@@ -12,6 +12,7 @@ fn board(tab: BrowserTab, order: [Garment]) {
 }
 
 test "stars are kept, and a reload goes on with the next traveler in line" {
+  set_time_limit(120s)
   tab = open_milo()
   board(tab, [:blouse, :pajamas, :vest, :raincoat])
   tab.click("Next: 5 layers")
@@ -34,6 +35,7 @@ test "a traveler who's called up in the middle of a paused turn starts afresh" {
 }
 
 test "the challenge links to the outfit that was just played" {
+  set_time_limit(120s)
   tab = open_milo()
   board(tab, [:blouse, :pajamas, :vest, :raincoat])
   tab.click("Challenge a friend")

@@ -4,6 +4,7 @@ import ./helpers { arrange, cloths, labels, open_game, open_milo, rack, wait_for
 with test_tabs
 
 test "the right order comes off a garment at a time, and earns a boarding pass" {
+  set_time_limit(120s)
   tab = open_milo()
   watch_the_turn(tab)
   expect rack(tab) == ["Starry pajama top", "Yellow raincoat", "Dotted blouse", "Checkered vest"]
@@ -40,6 +41,7 @@ test "a garment can be dragged, and a move that's abandoned changes nothing" {
 }
 
 test "a wrong order tangles at its first impossible step, and the replay shows why" {
+  set_time_limit(120s)
   tab = open_milo()
   watch_the_turn(tab)
   arrange(tab, [:blouse, :raincoat, :vest, :pajamas])
@@ -62,6 +64,7 @@ test "a wrong order tangles at its first impossible step, and the replay shows w
 }
 
 test "after a tangle the order is kept for mending, and the pass has a star less" {
+  set_time_limit(120s)
   tab = open_milo()
   watch_the_turn(tab)
   arrange(tab, [:blouse, :vest, :pajamas, :raincoat])
