@@ -80,6 +80,14 @@ pub fn Round.stars(self) -> Int { max(1, 3 - @tangles) }
 // `carry_on` ends a phase that runs by the clock.
 pub type Command = start_turn | carry_on | move(from: Size, to: Size) | undress | try_again
 
+// The garment that was at `from` is now at `to`, and the others have kept their order.
+spec fn is_moved(before: [Garment], after: [Garment], from: Size, to: Size) -> Bool {
+  from < before.size
+    and to < after.size
+    and after[to] == before[from]
+    and after[..to] + after[to + 1..] == before[..from] + before[from + 1..]
+}
+
 // A command that doesn't suit the phase, such as a second click, does nothing.
 pub fn Round.apply(edit self, command: Command) {
   // A glimpse counts as seen only by becoming the close-up.
@@ -88,7 +96,13 @@ pub fn Round.apply(edit self, command: Command) {
   // There's no second turn.
   claim if @phase.is_watching() { (old @phase).is_watching() }
   claim @outfit == old @outfit
-  claim @answer == old @answer or old @phase == :arranging
+
+  // Only the player's moves change the answer, so the order that's judged is the one handed in.
+  claim match (old @phase, command) {
+    (:arranging, :move(from, to)) if max(from, to) < old @answer.size =>
+      is_moved(old @answer, @answer, from, to)
+    else => @answer == old @answer
+  }
 
   // An answer that's handed in is played out, one garment at a time.
   claim if old @phase == :arranging and command == :undress {
