@@ -1,5 +1,7 @@
 import test_tabs { becomes_true, css, wait }
-import ./helpers { arrange, cloths, labels, open_game, open_milo, rack, wait_for, watch_the_turn }
+import ./helpers {
+  arrange, cloths, heading, labels, open_game, open_milo, rack, wait_for, watch_the_turn,
+}
 
 with test_tabs
 
@@ -38,6 +40,36 @@ test "a garment can be dragged, and a move that's abandoned changes nothing" {
   tab.press("down")
   tab.press("escape")
   expect rack(tab) == moved
+}
+
+test "a garment can be moved by tapping its handle and then a place" {
+  set_time_limit(120s)
+  tab = open_milo()
+  watch_the_turn(tab)
+  tab.click("Move Dotted blouse")
+  tab.click(css(".rack li:first-child"))
+  expect rack(tab) == ["Dotted blouse", "Starry pajama top", "Yellow raincoat", "Checkered vest"]
+  expect tab.is_enabled("Undress in this order")
+}
+
+// The list shows a held row in its new place, but the answer only changes when the row is dropped.
+test "an order can't be handed in while a row is held out of its place" {
+  set_time_limit(120s)
+  tab = open_milo()
+  watch_the_turn(tab)
+  arrange(tab, [:blouse, :pajamas, :raincoat, :vest])
+  tab.press_in("Move Checkered vest", "space")
+  tab.press("up")
+  expect tab.is_disabled("Drop the garment first")
+  tab.point_at(css("footer"), 100.0, 30.0)
+  tab.pointer_down()
+  tab.pointer_up()
+  expect heading(tab) == "What comes off first?"
+
+  tab.click("Move Checkered vest")
+  tab.click("Undress in this order")
+  expect heading(tab) == "Here goes…"
+  expect rack(tab) == ["Dotted blouse", "Starry pajama top", "Checkered vest", "Yellow raincoat"]
 }
 
 test "a wrong order tangles at its first impossible step, and the replay shows why" {

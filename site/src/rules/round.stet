@@ -42,13 +42,14 @@ pub type Round {
   }
   claim if @phase.is_stuck() { is_caught(@answer, @seen, @removed) }
   claim if @phase == :boarded { @removed == @answer.size }
+  claim @tangles >= 0
 
 fn is_caught(answer: [Garment], seen: [Glimpse], step: Int) -> Bool {
   first_tangle(answer, seen) is some(tangle) and tangle.step == step
 }
 
 pub fn Round.new(puzzle: Puzzle) -> Round {
-  claim result.seen.is_empty() and result.phase == :ready
+  claim result.seen.is_empty() and result.phase == :ready and result.tangles == 0
   claim result.outfit == puzzle.outfit and result.answer == puzzle.rack
 
   Round { outfit: puzzle.outfit, answer: puzzle.rack }
@@ -75,7 +76,15 @@ pub fn Round.worn(self) -> List<Garment> {
   possible[@removed..].list() + @outfit.hidden.filter(garment => not possible.has(garment))
 }
 
-pub fn Round.stars(self) -> Int { max(1, 3 - @tangles) }
+pub fn Round.stars(self) -> Int {
+  claim result == match @tangles {
+    0 => 3
+    1 => 2
+    else => 1
+  }
+
+  max(1, 3 - @tangles)
+}
 
 // `carry_on` ends a phase that runs by the clock.
 pub type Command = start_turn | carry_on | move(from: Size, to: Size) | undress | try_again
@@ -88,8 +97,39 @@ spec fn is_moved(before: [Garment], after: [Garment], from: Size, to: Size) -> B
     and after[..to] + after[to + 1..] == before[..from] + before[from + 1..]
 }
 
-// A command that doesn't suit the phase, such as a second click, does nothing.
+// The command that ends each phase.
+pub spec fn way_out(phase: Phase) -> Command? {
+  match phase {
+    :ready => :start_turn
+    :turning | :showing | :undressing | :tangled | :rewinding => :carry_on
+    :arranging => :undress
+    :replay => :try_again
+    :boarded => none
+  }
+}
+
+// A tangle always goes on to its replay, and the replay to another try.
+spec fn leads_to(phase: Phase, next: Phase) -> Bool {
+  match phase {
+    :ready | :showing => next == :turning
+    :turning => next is :showing | :arranging
+    :arranging => next is :undressing | :tangled
+    :undressing => next is :undressing | :tangled | :boarded
+    :tangled => next == :rewinding
+    :rewinding => next == :replay
+    :replay => next == :arranging
+    :boarded => false
+  }
+}
+
 pub fn Round.apply(edit self, command: Command) {
+  // A command that doesn't suit the phase, such as a second click, does nothing.
+  claim if way_out(old @phase) == command {
+    leads_to(old @phase, @phase)
+  } else {
+    identical(self, Round { ..old self, answer: @answer })
+  }
+
   // A glimpse counts as seen only by becoming the close-up.
   claim @seen == old @seen or (@close_up() is some(glimpse) and @seen == old @seen + [glimpse])
 
@@ -112,6 +152,10 @@ pub fn Round.apply(edit self, command: Command) {
   claim if old @phase == :undressing and command == :carry_on {
     @removed == old @removed + 1 and @phase is :undressing | :tangled | :boarded
   }
+
+  // Each tangle is counted once, as it happens, and the knot stays put until the next try.
+  claim @tangles == old @tangles + if @phase == :tangled and old @phase != :tangled { 1 } else { 0 }
+  claim if @phase is :rewinding | :replay { @tangle() == (old self).tangle() }
 
   match (@phase, command) {
     (:ready, :start_turn) | (:showing, :carry_on) => @phase = :turning

@@ -1,6 +1,6 @@
 // The panel while the player sorts the garments, and while they come off.
 import icons { Icon }
-import extra/sortable { Sortable }
+import extra/sortable
 import ../art/flat { Swatch }
 import ../game
 import ../rules/garments { Garment }
@@ -9,23 +9,37 @@ pub view Arranging() {
   // The list always starts out wrong, so a stray click that handed it in would cost a star.
   var first_order = game.round.answer
   live is_untouched = game.round.answer == @first_order
+  live lists = [game.round.answer]
+  live rack = sortable.board(
+    @lists,
+    garment => garment,
+    garment => garment.label,
+    on.move: game.play(:move(value.from.index, value.to.index)),
+  )
+
+  // Until a held row is dropped, the order on the screen isn't the one that would be judged.
+  live is_mid_move = @rack.planned is some(move) and move.from != move.to
 
   <h2 tabindex="-1" autofocus>"What comes off first?"</h2>
   <p class="end-mark"><b>"Outermost"</b>"Drag, or tap a handle and then a place"</p>
-  <Sortable
+  <sortable.Column
     class="rack"
-    items={game.round.answer}
-    id={garment => garment}
-    name={garment => garment.label}
+    board={@rack}
+    index={0}
     label="Garments, from outermost to innermost"
-    on.move={game.play(:move(value.from.index, value.to.index))}
   >
     view row(garment) { <Swatch garment={garment}/> }
-  </Sortable>
+  </sortable.Column>
   <p class="end-mark"><b>"Innermost"</b></p>
   <footer>
-    <button class="primary" disabled={@is_untouched} on.click={game.play(:undress)}>
-      if @is_untouched { "Move a garment first" } else { "Undress in this order" }
+    <button class="primary" disabled={@is_mid_move or @is_untouched} on.click={game.play(:undress)}>
+      if @is_mid_move {
+        "Drop the garment first"
+      } else if @is_untouched {
+        "Move a garment first"
+      } else {
+        "Undress in this order"
+      }
     </button>
   </footer>
 }
