@@ -39,7 +39,9 @@ pub fn arrange(tab: BrowserTab, order: [Garment]) {
   expect rack(tab) == order.map(garment => "{garment.label}")
 }
 
+pub fn fill(garment: Garment) -> Text { "url(#cloth-{Int(garment)})" }
+
 // The garments whose cloth is drawn in a part of the page, in the order of `Garment.all`.
 pub fn cloths(tab: BrowserTab, part: Str) -> List<Garment> {
-  Garment.all.filter(it => tab.count(css("{part} [fill='url(#cloth-{Int(it)})']")) > 0)
+  Garment.all.filter(it => tab.count(css("{part} [fill='{fill(it)}']")) > 0)
 }

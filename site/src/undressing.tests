@@ -1,7 +1,8 @@
 import test_tabs { becomes_true, css, wait }
 import ./helpers {
-  arrange, cloths, heading, labels, open_game, open_milo, rack, wait_for, watch_the_turn,
+  arrange, cloths, fill, heading, labels, open_game, open_milo, rack, wait_for, watch_the_turn,
 }
+import ./rules/garments { Garment }
 
 with test_tabs
 
@@ -128,4 +129,23 @@ test "an order that fits the glimpses is accepted, though it isn't the hidden on
   expect really_worn.size == 11
   expect really_worn[..4] == ["Striped sweater", "Dotted blouse", "Tartan kilt", "Tweed blazer"]
   expect tab.texts(css("footer button")) == ["New outfit"]
+}
+
+// Otto really wears the kilt over the tutu, and the camisole over the turtleneck and the pullover.
+test "what comes off next is drawn on top and then flies off, though the order isn't the hidden one" {
+  set_time_limit(120s)
+  order = [Garment.blouse, :tutu, :kilt, :raincoat, :turtleneck, :pullover, :camisole]
+  tab = open_game("/?traveler=otto&outfit=602")
+  watch_the_turn(tab)
+  arrange(tab, order)
+  tab.click("Undress in this order")
+  for step, garment in order {
+    expect becomes_true(2s, () => tab.is_visible("{step} of 7 off"))
+    expect tab.attribute(css(".torso > g:last-of-type"), "fill") == fill(garment)
+    expect becomes_true(1s, () => tab.count(css(".flying")) == 1)
+    expect cloths(tab, ".flying") == [garment] and not cloths(tab, ".figure").has(garment)
+  }
+
+  wait_for(tab, "Cleared to board!")
+  expect tab.is_visible("Yours is one, though Otto really wore them like this:")
 }

@@ -19,7 +19,7 @@ pub view Figure(
     for side in Side.all { <Leg shape={shape} side={side}/> }
     <Arms worn={worn} untucked={untucked} shape={shape} in_front={false}/>
     <Patches glimpses={untucked.filter(it => it.spot.edge == :hem)} shape={shape}/>
-    <Body worn={worn} shape={shape}/>
+    <g class="torso"><Body worn={worn} shape={shape}/></g>
     <Patches
       glimpses={untucked.filter(it => it.spot.edge is :neckline | :collar | :gap)}
       shape={shape}

@@ -45,3 +45,16 @@ pub fn first_tangle(order: [Garment], seen: [Glimpse]) -> Tangle? {
 
   none
 }
+
+// Two consistent orders can be joined, if nothing in the second was seen over anything in the
+// first.
+pub proof fn stays_consistent(first: [Garment], second: [Garment], seen: [Glimpse]) {
+  require is_consistent(first, seen) and is_consistent(second, seen)
+  require every inner in first {
+    every outer in second {
+      every glimpse in seen { not glimpse.shows(outer, inner) }
+    }
+  }
+
+  claim is_consistent(first + second, seen)
+}

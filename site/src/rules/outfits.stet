@@ -35,3 +35,14 @@ pub fn Outfit.untuck(edit self, spot: Spot, peeking: [Garment]) {
 
   @glimpses.push(Glimpse { spot, layers })
 }
+
+// The hidden order, less some of its garments.
+pub fn Outfit.without(self, gone: [Garment]) -> List<Garment> {
+  claim every garment: Garment {
+    result.has(garment) == (@hidden.has(garment) and not gone.has(garment))
+  }
+
+  claim is_consistent(result, @glimpses)
+
+  @hidden.filter(garment => not gone.has(garment))
+}

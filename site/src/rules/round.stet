@@ -1,8 +1,8 @@
 // One traveler's time at the gate, from their turn to their boarding.
 import ./garments { Garment }
 import ./glimpses { Glimpse }
-import ./judge { Tangle, first_tangle, is_consistent, is_impossible }
-import ./outfits { Outfit }
+import ./judge { Tangle, first_tangle, is_consistent, is_impossible, stays_consistent }
+import ./outfits { Outfit, has_no_repeats }
 import ./packing { Puzzle }
 
 pub type Phase =
@@ -72,8 +72,23 @@ pub fn Round.close_up(self) -> Glimpse? {
 // The garments that are still on, from the outermost in, as they're drawn. As far as the answer is
 // possible it stands in for the hidden order, so that what comes off next is always on top.
 pub fn Round.worn(self) -> List<Garment> {
+  claim if @phase == :undressing { result.first() == @answer[@removed] }
+  claim if is_consistent(@answer, @seen) { result == @answer[@removed..] }
+
+  // Even with a wrong answer, nothing vanishes, comes back, or lies over what was seen to cover it.
+  claim every garment: Garment { result.has(garment) == @answer[@removed..].has(garment) }
+  claim is_consistent(result, @seen)
+
   possible = @answer[..first_tangle(@answer, @seen)?.step else @answer.size]
-  possible[@removed..].list() + @outfit.hidden.filter(garment => not possible.has(garment))
+  proof permutation_distinct(@answer, @outfit.hidden, it => it)
+  prove has_no_repeats(@answer)
+  rest = @outfit.without(possible)
+  prove every garment: Garment { rest.has(garment) == @answer[possible.size..].has(garment) }
+  prove every step in 0..possible.size { not is_impossible(@answer, step, @seen) }
+  prove is_consistent(rest, @seen)
+  prove is_consistent(possible[@removed..], @seen)
+  proof stays_consistent(possible[@removed..], rest, @seen)
+  possible[@removed..].list() + rest
 }
 
 pub fn Round.stars(self) -> Int {

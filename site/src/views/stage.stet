@@ -94,6 +94,6 @@ view Shedding(progress: F64) {
     mood={if flight < 0.0 { :straining } else { :delighted }}
   />
   if flight >= 0.0 {
-    <Tossed garment={garment} height={game.round.removed} flight={flight}/>
+    <g class="flying"><Tossed garment={garment} height={game.round.removed} flight={flight}/></g>
   }
 }
