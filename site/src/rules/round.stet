@@ -2,7 +2,7 @@
 import ./garments { Garment }
 import ./glimpses { Glimpse }
 import ./judge { Tangle, first_tangle, is_consistent, is_impossible, stays_consistent }
-import ./outfits { Outfit, has_no_repeats }
+import ./outfits { Outfit }
 import ./packing { Puzzle }
 
 pub type Phase =
@@ -80,13 +80,13 @@ pub fn Round.worn(self) -> List<Garment> {
   claim is_consistent(result, @seen)
 
   possible = @answer[..first_tangle(@answer, @seen)?.step else @answer.size]
-  proof permutation_distinct(@answer, @outfit.hidden, it => it)
-  prove has_no_repeats(@answer)
   rest = @outfit.without(possible)
+
+  // The rest come later in the answer, so if one covered a possible step, it wouldn't be possible.
+  proof permutation_distinct(@answer, @outfit.hidden, it => it)
   prove every garment: Garment { rest.has(garment) == @answer[possible.size..].has(garment) }
   prove every step in 0..possible.size { not is_impossible(@answer, step, @seen) }
   prove is_consistent(rest, @seen)
-  prove is_consistent(possible[@removed..], @seen)
   proof stays_consistent(possible[@removed..], rest, @seen)
   possible[@removed..].list() + rest
 }
