@@ -183,6 +183,20 @@ h1 span { color: white; font-weight: 400; white-space: nowrap }
   .arranging .queue { display: none }
 }
 
+/* Where the panel is short, the words about a close-up come before anything that can wait. */
+@media (max-height: 36rem), (max-height: 50rem) and (orientation: portrait) {
+  .caption:not(:empty) ~ footer p { display: none }
+}
+
+@media (max-height: 44rem) and (orientation: portrait) {
+  .under-way .queue { display: none }
+}
+
+@media (max-width: 39rem) and (orientation: landscape) {
+  .queue button { grid-template-columns: auto; padding-inline: 0.4rem }
+  .queue .portrait { display: none }
+}
+
 /* The desk comes forward when the stage is too narrow for it. */
 @media (max-aspect-ratio: 3 / 2) {
   .desk { translate: -48px 62px }
