@@ -186,6 +186,7 @@ h1 span { color: white; font-weight: 400; white-space: nowrap }
 /* Where the panel is short, the words about a close-up come before anything that can wait. */
 @media (max-height: 36rem), (max-height: 50rem) and (orientation: portrait) {
   .caption:not(:empty) ~ footer p { display: none }
+  .evidence > :not(h3) { display: none } /* The stage has the same two pictures. */
 }
 
 @media (max-height: 44rem) and (orientation: portrait) {

@@ -1,13 +1,14 @@
 // The judge trusts that each glimpse was really visible, so these look at the page's layout.
-import test_tabs { BoundingBox, BrowserTab, css }
-import ./helpers { labels, open_game, wait_for }
+import test_tabs { BoundingBox, BrowserTab, becomes_true, css }
+import ./helpers { arrange, cloths, fill, labels, open_game, wait_for, watch_the_turn }
+import ./rules/garments { Garment }
 import ./rules/glimpses { Glimpse }
 import ./rules/packing { pack }
 import ./rules/travelers { Traveler }
 
 with test_tabs
 
-// Phones both ways up, larger screens, and the tightest window of each layout in style.css.
+// Phones both ways up, larger screens, and windows that are just past a breakpoint in style.css.
 const windows = [
   (320, 568), (375, 553), (360, 640), (320, 705), (320, 801), (390, 800), (545, 560), (768, 1024),
   (568, 320), (640, 360), (844, 390), (993, 513), (993, 577), (1280, 800), (1920, 1080),
@@ -36,16 +37,34 @@ fn expect_readable(tab: BrowserTab, part: Str) {
   expect not tab.overflows_horizontally(css(part))
 }
 
-// Pointing at a shape fails if anything else is drawn over it there. The top garment is left out,
-// since its label may rest on its sleeve or its body.
-fn expect_pins_on_their_cloth(tab: BrowserTab, glimpse: Glimpse) {
+// At a cuff the top garment shows as its sleeve, and at a hem as its body.
+fn cloth_at(glimpse: Glimpse, garment: Garment) -> Text {
+  (peek, cloth) = ("[data-spot={glimpse.spot.name}]", "[fill='{fill(garment)}']")
+  css(match (garment == glimpse.layers[0], glimpse.spot.edge) {
+    (true, :cuff) => "{peek} + {cloth} > path"
+    (true, :hem) => ".torso > {cloth} rect"
+    else => "{peek} > {cloth} > :last-child"
+  })
+}
+
+// Pointing at a shape fails if anything else is drawn over it there.
+fn expect_labeled(tab: BrowserTab, glimpse: Glimpse, named: [Garment]) {
+  expect labels(tab) == named.map(garment => "{garment.label}")
   pins = tab.bounding_boxes(css(".pin"))
-  for depth in 1..glimpse.layers.size {
-    fill = "url(#cloth-{Int(glimpse.layers[depth])})"
-    cloth = css("[data-spot={glimpse.spot.name}] > [fill='{fill}'] > :last-child")
-    (pin, box) = (pins[depth], tab.bounding_box(cloth))
+  for row, garment in named {
+    expect cloths(tab, ":nth-child({row + 1} of .label)") == [garment]
+    cloth = cloth_at(glimpse, garment)
+    (pin, box) = (pins[row], tab.bounding_box(cloth))
     tab.point_at(cloth, pin.x + pin.width / 2.0 - box.x, pin.y + pin.height / 2.0 - box.y)
   }
+}
+
+fn expect_glow_on_the_edge_of(tab: BrowserTab, glimpse: Glimpse, garment: Garment) {
+  edge = css("[data-spot={glimpse.spot.name}] > [fill='{fill(garment)}'] > .cast-shadow")
+  glow = css(".glow > :first-child")
+  expect tab.attribute(glow, "d") == tab.attribute(edge, "d")
+  (found, wanted) = (tab.bounding_box(glow), tab.bounding_box(edge))
+  expect (found.x - wanted.x).hypot(found.y - wanted.y) < 1.0
 }
 
 test "every garment of every glimpse is named, uncovered and inside the window" {
@@ -67,8 +86,7 @@ test "every garment of every glimpse is named, uncovered and inside the window" 
     expect_readable(tab, ".caption")
     names = glimpse.layers.map(garment => garment.label.lower_ascii()).join(" over the ")
     expect tab.texts(css(".caption")) == ["At the {glimpse.spot.label}: the {names}."]
-    expect labels(tab) == glimpse.layers.map(garment => "{garment.label}")
-    expect_pins_on_their_cloth(tab, glimpse)
+    expect_labeled(tab, glimpse, glimpse.layers)
   }
 }
 
@@ -88,6 +106,56 @@ test "a long sentence about a glimpse can be read to its end in any window" {
     tab.resize(width, height)
     expect tab.is_visible("At the back of the collar: the starry pajama top over {beneath}.")
     expect_readable(tab, ".caption")
+    expect_close_up_in_sight(tab, width, height)
+  }
+}
+
+// Hands in the hidden order with `inner` moved to just before `outer`, and waits for the replay.
+fn overlook(tab: BrowserTab, hidden: [Garment], outer: Garment, inner: Garment) {
+  var order = hidden.filter(garment => garment != inner)
+  order.insert(order.find(outer) else panic("{outer.label} isn't worn"), inner)
+  arrange(tab, order)
+  tab.click("Undress in this order")
+  expect becomes_true(30s, () => tab.is_visible("Fix my order"))
+}
+
+test "a replay points at its two garments, and lights up the edge between them" {
+  set_time_limit(120s)
+
+  // Every spot and every depth, with the top garment at a cuff, a hem and an opening.
+  (number, outer, inner) = each(
+    (1, Garment.sweater, Garment.blouse),
+    (2, Garment.sweater, Garment.blazer),
+    (3, Garment.sweater, Garment.kilt),
+    (4, Garment.pajamas, Garment.parka),
+    (5, Garment.camisole, Garment.tutu),
+    (6, Garment.blazer, Garment.pajamas),
+    (7, Garment.tutu, Garment.parka),
+  )
+  outfit = pack(:edna, 1).outfit
+  glimpse = outfit.glimpses[number - 1]
+  tab = open_game("/?traveler=edna&outfit=1")
+  watch_the_turn(tab)
+  overlook(tab, outfit.hidden, outer, inner)
+  expect tab.is_visible("You saw it in glimpse {number}, at the {glimpse.spot.label}")
+  for (width, height) in [(1280, 800), (360, 640)] {
+    tab.resize(width, height)
+    expect_close_up_in_sight(tab, width, height)
+    expect_labeled(tab, glimpse, [outer, inner])
+    expect_glow_on_the_edge_of(tab, glimpse, outer)
+  }
+}
+
+test "a replay's explanation can be read to its end in any window" {
+  set_time_limit(120s)
+  tab = open_game("/?traveler=edna&outfit=15")
+  watch_the_turn(tab)
+  overlook(tab, pack(:edna, 15).outfit.hidden, :raincoat, :sweater)
+  for (width, height) in windows {
+    tab.resize(width, height)
+    expect tab.is_visible("You saw it in glimpse 4, at the back of the collar")
+    expect_readable(tab, ".lead")
+    expect_readable(tab, ".evidence")
     expect_close_up_in_sight(tab, width, height)
   }
 }

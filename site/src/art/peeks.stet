@@ -45,7 +45,7 @@ fn ring(edge: Edge, beneath: F64) -> Band {
       x: 3.0 * beneath + 4.0,
       y: if beneath == 0.0 { 0.0 } else { -14.0 * beneath - 7.0 },
     }
-    else => Point { x: 14.0 * beneath + 12.0, y: 19.0 - 3.0 * beneath }
+    else => Point { x: 16.0 * beneath + 12.0, y: 19.0 - 3.0 * beneath }
   }
 
   if beneath == 0.0 { return Band { cloth: "{outside}z", rim: "", pin } }
