@@ -8,7 +8,10 @@ import ./views/stuck { Stuck }
 import ./views/watching { Introduction, Watching }
 
 view Page() {
-  <main class.under-way={game.round.phase is not :ready | :boarded} class.arranging={game.round.phase == :arranging}>
+  <main
+    class.under-way={game.round.phase is not :ready | :boarded}
+    class.arranging={game.round.phase == :arranging}
+  >
     <Fabrics/>
     <header>
       <h1>"Eleven Layers " <span>"at the Gate"</span></h1>

@@ -14,6 +14,12 @@ pub type Outfit { pub readonly hidden: List<Garment>, pub readonly glimpses: Lis
   claim @hidden.size > 0 and has_no_repeats(@hidden)
   // The glimpses never lie, so every outfit has an answer.
   claim is_consistent(@hidden, @glimpses)
+  // A glimpse starts with the top garment, and shows only what's worn, and nothing twice.
+  claim every glimpse in @glimpses {
+    glimpse.layers.first() == @hidden[0]
+      and has_no_repeats(glimpse.layers)
+      and every garment in glimpse.layers { @hidden.has(garment) }
+  }
 
 // A garment that's listed twice is worn once.
 pub fn Outfit.new(top: Garment, beneath: [Garment]) -> Outfit {
@@ -30,6 +36,9 @@ pub fn Outfit.new(top: Garment, beneath: [Garment]) -> Outfit {
 pub fn Outfit.untuck(edit self, spot: Spot, peeking: [Garment]) {
   var layers = List<Garment>()
   for at, garment in @hidden {
+    invariant if at == 0 { layers.is_empty() } else { layers.first() == @hidden[0] }
+    invariant has_no_repeats(layers) and every kept in layers { @hidden[..at].has(kept) }
+
     if at == 0 or peeking.has(garment) { layers.push(garment) }
   }
 

@@ -57,11 +57,15 @@ pub fn Round.new(puzzle: Puzzle) -> Round {
 
 // What the traveler is stuck on.
 pub fn Round.tangle(self) -> Tangle? {
+  claim (result is not none) == (@phase is :tangled | :rewinding | :replay)
+
   if @phase.is_stuck() { first_tangle(@answer, @seen) } else { none }
 }
 
 // The glimpse that fills the stage.
 pub fn Round.close_up(self) -> Glimpse? {
+  claim (result is not none) == (@phase is :showing | :replay)
+
   match @phase {
     :showing => @seen.last()
     :replay => @tangle()?.glimpse
@@ -148,7 +152,8 @@ pub fn Round.apply(edit self, command: Command) {
   // A glimpse counts as seen only by becoming the close-up.
   claim @seen == old @seen or (@close_up() is some(glimpse) and @seen == old @seen + [glimpse])
 
-  // There's no second turn.
+  // There's no second turn, and no second look at a glimpse during the first.
+  claim if @phase == :showing and old @phase != :showing { @seen.size == old @seen.size + 1 }
   claim if @phase.is_watching() { (old @phase).is_watching() }
   claim @outfit == old @outfit
 

@@ -51,3 +51,16 @@ test "commands that come at the wrong time do nothing" {
   for command in [Command.start_turn, :carry_on, :move(0, 4), :try_again] { round.apply(command) }
   expect round == after_the_turn(:milo, 1)
 }
+
+// The top garment hides all the others, so if it stays on top, the picture gives nothing away.
+test "moving garments about doesn't change which one is drawn on top" (
+  traveler: Traveler,
+  seed: u32,
+  moves: List<(u8, u8)>,
+) {
+  var round = after_the_turn(traveler, seed)
+  for (from, to) in moves {
+    round.apply(:move(Int(from) % traveler.layers, Int(to) % traveler.layers))
+    expect round.worn()[0] == round.outfit.hidden[0] and round.worn().size == traveler.layers
+  }
+}
