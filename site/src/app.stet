@@ -1,11 +1,15 @@
 import ./art/fabrics { Fabrics }
 import ./game
+import ./rules/round { Round }
 import ./views/arranging { Arranging, Undressing }
 import ./views/boarding { Boarding }
 import ./views/queue { Queue }
 import ./views/stage { Stage }
 import ./views/stuck { Stuck }
 import ./views/watching { Introduction, Watching }
+
+// Every command goes through `play`, which restarts the clock and saves the stars.
+claim never uses Round.apply except [game.play]
 
 view Page() {
   <main

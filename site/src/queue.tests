@@ -1,8 +1,12 @@
-import test_tabs { BrowserTab, css, wait }
-import ./helpers { arrange, cloths, heading, open_game, open_milo, wait_for, watch_the_turn }
+import test_tabs { BrowserTab, becomes_true, css, wait }
+import ./helpers {
+  arrange, cloths, heading, labels, open_game, open_milo, rack, wait_for, watch_the_turn,
+}
 import ./rules/garments { Garment }
 
 with test_tabs
+
+const milos_order = [Garment.blouse, :pajamas, :vest, :raincoat]
 
 fn board(tab: BrowserTab, order: [Garment]) {
   watch_the_turn(tab)
@@ -14,12 +18,54 @@ fn board(tab: BrowserTab, order: [Garment]) {
 test "stars are kept, and a reload goes on with the next traveler in line" {
   set_time_limit(120s)
   tab = open_milo()
-  board(tab, [:blouse, :pajamas, :vest, :raincoat])
+  board(tab, milos_order)
   tab.click("Next: 5 layers")
   expect heading(tab) == "Priya is wearing the whole suitcase."
   tab.reload()
   expect heading(tab) == "Priya is wearing the whole suitcase."
   expect tab.texts(css(".queue .stars")) == ["★★★", "☆☆☆", "☆☆☆", "☆☆☆", "☆☆☆"]
+}
+
+test "a tangle saves no stars, a fourth wrong order still tangles, and boarding then earns one" {
+  set_time_limit(120s)
+  tab = open_milo()
+  watch_the_turn(tab)
+  for first in [Garment.vest, :raincoat, :pajamas, :vest] {
+    arrange(tab, [first].list() + milos_order.filter(other => other != first))
+    handed_in = rack(tab)
+    tab.click("Undress in this order")
+    expect rack(tab) == handed_in
+    expect becomes_true(10s, () => tab.is_visible("Fix my order"))
+    expect heading(tab) == "Tangled at step 1!" and labels(tab)[1] == first.label
+    expect tab.is_visible("Milo, 4 layers, 0 of 3 stars")
+    tab.click("Fix my order")
+    expect rack(tab) == handed_in
+  }
+
+  arrange(tab, milos_order)
+  tab.click("Undress in this order")
+  wait_for(tab, "Cleared to board!")
+  expect tab.texts(css(".pass dd, .pass .stars")) == ["★☆☆", "Milo", "Lisbon", "4", "4"]
+  tab.reload()
+  expect tab.is_visible("Milo, 4 layers, 1 of 3 stars")
+}
+
+test "two tabs that board at the same time both keep their stars" {
+  set_time_limit(120s)
+  milo = open_milo()
+  priya = open_game("/?traveler=priya&outfit=255")
+  for tab in [milo, priya] { tab.click("Turn around") }
+  for tab in [milo, priya] { wait_for(tab, "What comes off first?") }
+  arrange(milo, milos_order)
+  arrange(priya, [:raincoat, :kilt, :tutu, :vest, :pullover])
+  priya.click("Undress in this order")
+  expect becomes_true(2s, () => priya.is_visible("1 of 5 off"))
+  milo.click("Undress in this order")
+  for tab in [milo, priya] { wait_for(tab, "Cleared to board!") }
+  for tab in [milo, priya] {
+    tab.reload()
+    expect tab.texts(css(".queue .stars")) == ["★★★", "★★★", "☆☆☆", "☆☆☆", "☆☆☆"]
+  }
 }
 
 test "a traveler who's called up in the middle of a paused turn starts afresh" {
@@ -37,7 +83,7 @@ test "a traveler who's called up in the middle of a paused turn starts afresh" {
 test "the challenge links to the outfit that was just played" {
   set_time_limit(120s)
   tab = open_milo()
-  board(tab, [:blouse, :pajamas, :vest, :raincoat])
+  board(tab, milos_order)
   tab.click("Challenge a friend")
   expect tab.is_visible("Link copied.")
   expect tab.copied() is some(link)
