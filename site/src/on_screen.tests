@@ -110,6 +110,17 @@ test "a long sentence about a glimpse can be read to its end in any window" {
   }
 }
 
+test "a glimpse is on screen on half of a phone, and in a window that's zoomed to 400%" {
+  set_time_limit(120s)
+  (width, height) = each((412, 400), (320, 256))
+  tab = open_game("/?traveler=edna&outfit=15")
+  tab.resize(width, height)
+  tab.click("Turn around")
+  wait_for(tab, "Glimpse 1 of 7")
+  expect tab.bounding_box(css("#stage")).width >= 100.0
+  expect_readable(tab, ".caption")
+}
+
 // Hands in the hidden order with `inner` moved to just before `outer`, and waits for the replay.
 fn overlook(tab: BrowserTab, hidden: [Garment], outer: Garment, inner: Garment) {
   var order = hidden.filter(garment => garment != inner)
