@@ -9,10 +9,14 @@ import ./rules/travelers { Traveler }
 with test_tabs
 
 // Phones both ways up, larger screens, and windows that are just past a breakpoint in style.css.
-const windows = [
+const chosen_windows = [
   (320, 568), (375, 553), (360, 640), (320, 705), (320, 801), (390, 800), (545, 560), (768, 1024),
   (568, 320), (640, 360), (844, 390), (993, 513), (993, 577), (1280, 800), (1920, 1080),
 ]
+
+// A window can be any shape, and zooming in makes it smaller, so these are tried in every pair.
+const sides = [200, 256, 320, 400, 480, 560, 625, 705, 835, 1100]
+const windows = chosen_windows.list() + sides.flat_map(wide => sides.map(tall => (wide, tall)))
 
 fn is_within(inner: BoundingBox, outer: BoundingBox) -> Bool {
   outer.x <= inner.x
@@ -25,6 +29,7 @@ fn expect_close_up_in_sight(tab: BrowserTab, width: Int, height: Int) {
   window = BoundingBox { x: 0.0, y: 0.0, width: F64(width), height: F64(height) }
   stage = tab.bounding_box(css("#stage"))
   expect is_within(stage, window) and not tab.overflows_horizontally(css("html"))
+  expect min(stage.width, stage.height) >= min(window.width, window.height) / 3.0
   expect tab.bounding_boxes(css(".label")).all(label => is_within(label, stage))
   expect is_within(tab.bounding_box(css(".panel")), window)
 }
