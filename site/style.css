@@ -156,6 +156,14 @@ h1 span { color: white; font-weight: 400; white-space: nowrap }
 .queue .portrait { grid-row: span 2; width: 2.5rem; height: 2.5rem; border-radius: 0.5rem; background: #c4e6f5 }
 .portrait .shifty { animation: none }
 
+/* A close-up and its words need 35.5rem by 20rem, or 20rem by 34.5rem upright. In a smaller window,
+   everything shrinks to fit. */
+:root { font-size: min(1rem, 100vw / 35.5, 100svh / 20) }
+
+@media (orientation: portrait) {
+  :root { font-size: min(1rem, 100vw / 20, 100svh / 34.5) }
+}
+
 /* At every size the panel scrolls and the page doesn't, so no glimpse is shown out of sight. */
 @media (max-width: 62rem), (max-height: 32rem) {
   main { grid-template-columns: minmax(0, 1fr) 21rem; gap: 0.5rem; padding: 0.5rem }

@@ -3,12 +3,12 @@
 pub view Gate(city: Str, is_fee_waived: Bool) {
   <g class="backdrop">
     <Runway/>
-    <path class="wall" d="M-900-900H900V-474H-900zM-900-150H900V-60H-900z"/>
+    <path class="wall" d="M-900-1200H900V-474H-900zM-900-150H900V-60H-900z"/>
     <path
       class="frames"
       d="M-900-474H900M-900-150H900M-450-474v324M-150-474v324M150-474v324M450-474v324"
     />
-    <path class="floor" d="M-900-70H900V400H-900z"/>
+    <path class="floor" d="M-900-70H900V700H-900z"/>
     <ellipse rx="120" ry="16" fill="#1c1740" opacity="0.16"/>
   </g>
   <Sign city={city}/>
@@ -30,7 +30,7 @@ view Runway() {
 
 view Sign(city: Str) {
   <g transform="translate(-196 -452)">
-    <path d="M-56-400V-30M56-400V-30"/>
+    <path d="M-56-750V-30M56-750V-30"/>
     <rect x="-84" y="-36" width="168" height="72" rx="9" fill="#262a4a"/>
     <text y="-4" font-size="27" fill="#ffd22e">"GATE 11"</text>
     <text y="22" font-size="17" fill="white">{city.upper_ascii()}</text>

@@ -64,5 +64,5 @@ pub view Vignette(strength: F64) {
     <stop offset="0.62" stop-color="#191633" stop-opacity="0"/>
     <stop offset="1" stop-color="#191633" stop-opacity="0.8"/>
   </radialGradient>
-  <path class="shading" d="M-900-900H900V400H-900z" fill="url(#vignette)" opacity={strength}/>
+  <path class="shading" d="M-900-1200H900V700H-900z" fill="url(#vignette)" opacity={strength}/>
 }
