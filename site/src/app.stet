@@ -1,5 +1,6 @@
 import ./art/fabrics { Fabrics }
 import ./game
+import ./rules/playback { Playback }
 import ./rules/round { Round }
 import ./views/arranging { Arranging, Undressing }
 import ./views/boarding { Boarding }
@@ -8,8 +9,8 @@ import ./views/stage { Stage }
 import ./views/stuck { Stuck }
 import ./views/watching { Introduction, Watching }
 
-// Every command goes through `play`, which restarts the clock and saves the stars.
-claim never uses Round.apply except [game.play]
+// No command gets past the clock's rules.
+claim never uses Round.apply except [Playback.play, Playback.tick]
 
 view Page() {
   <main

@@ -63,7 +63,7 @@ pub view Watching() {
       }
     </button>
     // A disabled button would lose the focus between one glimpse and the next.
-    <button class="primary" aria-disabled={not game.can_skip} on.click={game.skip_glimpse()}>
+    <button class="primary" aria-disabled={not game.can_skip} on.click={game.play(:carry_on)}>
       "Got it"<Icon name={icons.arrow_right}/>
     </button>
   </footer>

@@ -1,0 +1,97 @@
+// A round as it's played, with the clock that moves it along.
+import ./round { Command, Round, way_out }
+
+// A glimpse can't be skipped until it has been on screen for this long.
+const shortest_look = 800ms
+
+// A longer gap between frames counts as this long, so a glimpse can't run out unseen while the tab
+// is hidden or the device is stalled.
+const longest_frame = 250ms
+
+// A phase that has no duration waits for the player.
+fn duration(round: Round) -> Duration? {
+  // The clock moves on every phase that's waiting for it, so no round is left hanging.
+  claim (result is not none) == (way_out(round.phase) == Command.carry_on)
+
+  // No overlap just flashes by.
+  claim if round.close_up() is some(glimpse) and result is some(whole) {
+    glimpse.layers.size < 2 or whole >= 2s
+  }
+
+  match round.phase {
+    :turning => 1.8s
+    :showing => 2s * ((try round.close_up()?.layers.size) - 1)
+    :undressing => 1s
+    :tangled => 3.5s
+    :rewinding => 1.8s
+    :ready | :arranging | :replay | :boarded => none
+  }
+}
+
+// `elapsed` is how much of the phase's duration has been used up.
+pub type Playback {
+  pub readonly round: Round,
+  pub readonly is_paused: Bool = false,
+  elapsed: Duration = 0s,
+}
+
+pub fn Playback.new(round: Round) -> Playback {
+  claim result.round == round and not result.is_paused
+  claim result.elapsed == 0s and result.wait_to_skip() == 800ms
+
+  Playback { round }
+}
+
+// How far the phase has got, from 0 to 1.
+pub fn Playback.progress(self) -> F64 {
+  duration(@round).map(whole => @elapsed.float_seconds() / whole.float_seconds()) else 0.0
+}
+
+// How much longer a glimpse has to be on screen before it can be skipped.
+fn Playback.wait_to_skip(self) -> Duration { max(0s, shortest_look - @elapsed) }
+
+pub fn Playback.can_skip(self) -> Bool { @round.phase == :showing and @wait_to_skip() == 0s }
+
+pub fn Playback.needs_frames(self) -> Bool { duration(@round) is not none and not @is_paused }
+
+pub fn Playback.toggle_pause(edit self) { @is_paused = not @is_paused }
+
+fn after(take round: Round, command: Command) -> Round {
+  round.apply(command)
+  round
+}
+
+// The player can hurry nothing but a glimpse, and only once they've had time to see it.
+pub fn Playback.play(edit self, command: Command) {
+  spec has_had_a_look = old @round.phase == :showing and old @wait_to_skip() == 0s
+  claim if command == :carry_on and not has_had_a_look {
+    self == old self
+  } else {
+    @round == after(old @round, command)
+  }
+
+  claim self == if @round == old @round { old self } else { Playback(@round) }
+
+  if command == :carry_on and not @can_skip() { return }
+  next = after(@round, command)
+  if next != @round { self = Playback(next) }
+}
+
+// Counts a frame, which was drawn `gap` after the one before.
+pub fn Playback.tick(edit self, gap: Duration) {
+  // A phase ends just when its time is up. A pause uses none of that, and a hidden tab hardly any.
+  spec used = old @elapsed + gap.clamp(0s, 250ms)
+  claim match duration(old @round) {
+    some(whole) if not old @is_paused => if used >= whole {
+      self == Playback(after(old @round, :carry_on))
+    } else {
+      @round == old @round and @elapsed == used and not @is_paused
+    }
+    else => @round == old @round and @elapsed == old @elapsed and @is_paused == old @is_paused
+  }
+
+  whole = duration(@round) else return
+  if @is_paused { return }
+  @elapsed += gap.clamp(0s, longest_frame)
+  if @elapsed >= whole { self = Playback(after(@round, :carry_on)) }
+}
