@@ -62,6 +62,16 @@ test "a glimpse can be skipped, but not before there's been time to see it" {
   expect heading(tab) == "Turning…"
 }
 
+test "a glimpse that's paused at once can be skipped when it's been studied" {
+  tab = open_milo()
+  tab.click("Turn around")
+  wait_for(tab, "Glimpse 1 of 3")
+  tab.click("Pause")
+  wait(30s)
+  tab.press_in("Got it", "enter")
+  expect heading(tab) == "Turning…"
+}
+
 test "with reduced motion, the camera cuts to a glimpse" {
   tab = open_blank_tab()
   tab.set_reduced_motion(true)
