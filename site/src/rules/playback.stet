@@ -90,6 +90,14 @@ pub fn Playback.tick(edit self, gap: Duration) {
     else => @round == old @round and @elapsed == old @elapsed and @is_paused == old @is_paused
   }
 
+  // Every frame that shows a glimpse is time to see it.
+  claim if @round == old @round and @round.phase == :showing {
+    @wait_to_skip() == max(0s, old @wait_to_skip() - gap.clamp(0s, 250ms))
+  }
+
+  // Nothing is missed by asking for frames only while they're needed.
+  claim if not old @needs_frames() { self == old self }
+
   whole = duration(@round) else return
   if @is_paused { return }
   @elapsed += gap.clamp(0s, longest_frame)
