@@ -28,16 +28,18 @@ fn duration(round: Round) -> Duration? {
   }
 }
 
-// `elapsed` is how much of the phase's duration has been used up.
+// `elapsed` is how much of the phase's duration has been used up. That stands still during a pause,
+// but `wait_to_skip` goes on counting down, since a paused glimpse is still on screen.
 pub type Playback {
   pub readonly round: Round,
   pub readonly is_paused: Bool = false,
   elapsed: Duration = 0s,
+  wait_to_skip: Duration = shortest_look,
 }
 
 pub fn Playback.new(round: Round) -> Playback {
   claim result.round == round and not result.is_paused
-  claim result.elapsed == 0s and result.wait_to_skip() == 800ms
+  claim result.elapsed == 0s and result.wait_to_skip == 800ms
 
   Playback { round }
 }
@@ -47,12 +49,11 @@ pub fn Playback.progress(self) -> F64 {
   duration(@round).map(whole => @elapsed.float_seconds() / whole.float_seconds()) else 0.0
 }
 
-// How much longer a glimpse has to be on screen before it can be skipped.
-fn Playback.wait_to_skip(self) -> Duration { max(0s, shortest_look - @elapsed) }
+pub fn Playback.can_skip(self) -> Bool { @round.phase == :showing and @wait_to_skip == 0s }
 
-pub fn Playback.can_skip(self) -> Bool { @round.phase == :showing and @wait_to_skip() == 0s }
-
-pub fn Playback.needs_frames(self) -> Bool { duration(@round) is not none and not @is_paused }
+pub fn Playback.needs_frames(self) -> Bool {
+  duration(@round) is not none and (not @is_paused or @wait_to_skip != 0s)
+}
 
 pub fn Playback.toggle_pause(edit self) { @is_paused = not @is_paused }
 
@@ -63,7 +64,7 @@ fn after(take round: Round, command: Command) -> Round {
 
 // The player can hurry nothing but a glimpse, and only once they've had time to see it.
 pub fn Playback.play(edit self, command: Command) {
-  spec has_had_a_look = old @round.phase == :showing and old @wait_to_skip() == 0s
+  spec has_had_a_look = old @round.phase == :showing and old @wait_to_skip == 0s
   claim if command == :carry_on and not has_had_a_look {
     self == old self
   } else {
@@ -92,14 +93,16 @@ pub fn Playback.tick(edit self, gap: Duration) {
 
   // Every frame that shows a glimpse is time to see it.
   claim if @round == old @round and @round.phase == :showing {
-    @wait_to_skip() == max(0s, old @wait_to_skip() - gap.clamp(0s, 250ms))
+    @wait_to_skip == max(0s, old @wait_to_skip - gap.clamp(0s, 250ms))
   }
 
   // Nothing is missed by asking for frames only while they're needed.
   claim if not old @needs_frames() { self == old self }
 
   whole = duration(@round) else return
+  on_screen = gap.clamp(0s, longest_frame)
+  @wait_to_skip = max(0s, @wait_to_skip - on_screen)
   if @is_paused { return }
-  @elapsed += gap.clamp(0s, longest_frame)
+  @elapsed += on_screen
   if @elapsed >= whole { self = Playback(after(@round, :carry_on)) }
 }
