@@ -1,0 +1,43 @@
+// On a small screen the panel has to be scrolled, and these see that nothing gets lost in it.
+import test_tabs { css, wait }
+import ./helpers { arrange, open_game, open_milo, rack, wait_for, watch_the_turn }
+
+with test_tabs
+
+test "the ninth of Edna's rows isn't hidden by the button when Tab gets there" {
+  set_time_limit(120s)
+  tab = open_game("/?traveler=edna&outfit=15")
+  tab.resize(360, 640)
+  watch_the_turn(tab)
+  for _ in 0..9 { tab.press("tab") }
+  expect tab.is_focused("Move Flowery shirt")
+  expect not tab.bounding_box(css(":focus")).overlaps(tab.bounding_box(css("footer")))
+}
+
+test "a row that's dragged to the last place in sight scrolls the list to its end" {
+  set_time_limit(120s)
+  tab = open_game("/?traveler=edna&outfit=15")
+  tab.resize(360, 640)
+  watch_the_turn(tab)
+  tab.set_frame_rate(30)
+  tab.point_at(css(".rack li:first-child"), 100.0, 20.0)
+  tab.pointer_down()
+  tab.point_at(css(".panel"), 100.0, 200.0)
+  tab.point_at(css("footer"), 100.0, -3.0)
+  wait(3s)
+  tab.pointer_up()
+  expect rack(tab).last() == "Striped sweater"
+}
+
+test "the next traveler is introduced from the top, though the pass was scrolled" {
+  set_time_limit(120s)
+  tab = open_milo()
+  tab.resize(320, 568)
+  watch_the_turn(tab)
+  arrange(tab, [:blouse, :pajamas, :vest, :raincoat])
+  tab.click("Undress in this order")
+  wait_for(tab, "Cleared to board!")
+  tab.scroll_by(css(".panel"), 0.0, 500.0)
+  tab.click("Next: 5 layers")
+  expect tab.bounding_box(css("h2")).y >= tab.bounding_box(css(".panel")).y
+}
