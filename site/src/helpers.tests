@@ -1,5 +1,5 @@
 // Steps that the page tests share.
-import test_tabs { BrowserTab, becomes_true, css, open_tab }
+import test_tabs { BoundingBox, BrowserTab, becomes_true, css, open_tab }
 import ./rules/garments { Garment }
 
 // Milo wears a blouse, a pajama top, a vest and a raincoat, and only that order works.
@@ -44,4 +44,22 @@ pub fn fill(garment: Garment) -> Text { "url(#cloth-{Int(garment)})" }
 // The garments whose cloth is drawn in a part of the page, in the order of `Garment.all`.
 pub fn cloths(tab: BrowserTab, part: Str) -> List<Garment> {
   Garment.all.filter(it => tab.count(css("{part} [fill='{fill(it)}']")) > 0)
+}
+
+pub fn is_within(inner: BoundingBox, outer: BoundingBox) -> Bool {
+  outer.x <= inner.x
+    and inner.x + inner.width <= outer.x + outer.width
+    and outer.y <= inner.y
+    and inner.y + inner.height <= outer.y + outer.height
+}
+
+// The panel's footer stays put, so whatever doesn't fit above it is out of sight.
+pub fn expect_readable(tab: BrowserTab, part: Str) {
+  var in_sight = tab.bounding_box(css(".panel"))
+  if tab.count(css("footer")) > 0 {
+    in_sight.height = tab.bounding_box(css("footer")).y - in_sight.y
+  }
+
+  expect is_within(tab.bounding_box(css(part)), in_sight)
+  expect not tab.overflows_horizontally(css(part))
 }

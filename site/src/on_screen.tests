@@ -1,6 +1,8 @@
 // The judge trusts that each glimpse was really visible, so these look at the page's layout.
 import test_tabs { BoundingBox, BrowserTab, becomes_true, css }
-import ./helpers { arrange, cloths, fill, labels, open_game, wait_for, watch_the_turn }
+import ./helpers {
+  arrange, cloths, expect_readable, fill, is_within, labels, open_game, wait_for, watch_the_turn,
+}
 import ./rules/garments { Garment }
 import ./rules/glimpses { Glimpse }
 import ./rules/packing { pack }
@@ -18,13 +20,6 @@ const chosen_windows = [
 const sides = [200, 256, 320, 400, 480, 560, 625, 705, 835, 1100]
 const windows = chosen_windows.list() + sides.flat_map(wide => sides.map(tall => (wide, tall)))
 
-fn is_within(inner: BoundingBox, outer: BoundingBox) -> Bool {
-  outer.x <= inner.x
-    and inner.x + inner.width <= outer.x + outer.width
-    and outer.y <= inner.y
-    and inner.y + inner.height <= outer.y + outer.height
-}
-
 fn expect_close_up_in_sight(tab: BrowserTab, width: Int, height: Int) {
   window = BoundingBox { x: 0.0, y: 0.0, width: F64(width), height: F64(height) }
   stage = tab.bounding_box(css("#stage"))
@@ -32,14 +27,6 @@ fn expect_close_up_in_sight(tab: BrowserTab, width: Int, height: Int) {
   expect min(stage.width, stage.height) >= min(window.width, window.height) / 3.0
   expect tab.bounding_boxes(css(".label")).all(label => is_within(label, stage))
   expect is_within(tab.bounding_box(css(".panel")), window)
-}
-
-// The panel's footer stays put, and covers whatever doesn't fit above it.
-fn expect_readable(tab: BrowserTab, part: Str) {
-  panel = tab.bounding_box(css(".panel"))
-  above_footer = BoundingBox { ..panel, height: tab.bounding_box(css("footer")).y - panel.y }
-  expect is_within(tab.bounding_box(css(part)), above_footer)
-  expect not tab.overflows_horizontally(css(part))
 }
 
 // At a cuff the top garment shows as its sleeve, and at a hem as its body.

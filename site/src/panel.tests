@@ -1,6 +1,7 @@
 // On a small screen the panel has to be scrolled, and these see that nothing gets lost in it.
-import test_tabs { css, wait }
-import ./helpers { arrange, open_game, open_milo, rack, wait_for, watch_the_turn }
+import test_tabs { BrowserTab, becomes_true, css, wait }
+import ./helpers { arrange, expect_readable, open_game, open_milo, rack, wait_for, watch_the_turn }
+import ./rules/packing { pack }
 
 with test_tabs
 
@@ -40,4 +41,46 @@ test "the next traveler is introduced from the top, though the pass was scrolled
   tab.scroll_by(css(".panel"), 0.0, 500.0)
   tab.click("Next: 5 layers")
   expect tab.bounding_box(css("h2")).y >= tab.bounding_box(css(".panel")).y
+}
+
+// Looks over a screen that has just opened, and leaves it scrolled to its end.
+fn tour(tab: BrowserTab) {
+  expect_readable(tab, "h2")
+  for key in ["tab", "shift+tab"] {
+    for _ in 0..tab.count(css(".panel button")) {
+      tab.press(key)
+      if tab.count(css(".panel :focus:not(footer *)")) > 0 { expect_readable(tab, ":focus") }
+    }
+  }
+
+  tab.scroll_by(css(".panel"), 0.0, 1000.0)
+}
+
+test "every screen opens at its heading, and keeps the focus in sight" {
+  set_time_limit(180s)
+  (width, height) = each((320, 568), (568, 320), (1366, 650))
+  hidden = pack(:edna, 15).outfit.hidden
+  tab = open_game("/?traveler=edna&outfit=15")
+  tab.resize(width, height)
+  tour(tab)
+  tab.click("Turn around")
+  tour(tab)
+  wait_for(tab, "What comes off first?")
+  tour(tab)
+  arrange(tab, [hidden[1], hidden[0]].list() + hidden[2..])
+  tab.click("Undress in this order")
+  tour(tab)
+  expect becomes_true(30s, () => tab.is_visible("Fix my order"))
+  tour(tab)
+  tab.click("Fix my order")
+  arrange(tab, hidden)
+  tab.scroll_by(css(".panel"), 0.0, 1000.0)
+  tab.click("Undress in this order")
+  tour(tab)
+  wait_for(tab, "Cleared to board!")
+  tour(tab)
+  tab.click("New outfit")
+  tour(tab)
+  tab.click("Milo, 4 layers, 0 of 3 stars")
+  tour(tab)
 }
