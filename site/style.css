@@ -42,11 +42,23 @@ h1 span { color: white; font-weight: 400; white-space: nowrap }
 .panel {
   display: flex;
   flex-direction: column;
-  gap: 0.6rem;
-  padding: 1.25rem 1.25rem 0;
-  overflow-y: auto;
+  min-height: 0;
   border-radius: 1rem;
   background: var(--paper);
+  --inset: 1.25rem;
+}
+
+/* Each screen has its own sheet to scroll, which stops short of its buttons. */
+.sheet {
+  display: flex;
+  flex: 1;
+  flex-direction: column;
+  gap: 0.6rem;
+  padding: var(--inset) var(--inset) 0.5rem;
+  overflow-y: auto;
+  scroll-padding-block: 0.5rem;
+  border-radius: 1rem;
+  outline-offset: -2px;
 }
 
 .panel :is(h2, h3, p, ol, ul, dl) { margin: 0 }
@@ -54,17 +66,7 @@ h1 span { color: white; font-weight: 400; white-space: nowrap }
 .panel .lead { font-size: 1.1rem }
 .panel .caption { font-size: 1.3rem; line-height: 1.45 }
 
-.panel > footer {
-  position: sticky;
-  bottom: 0;
-  display: flex;
-  flex-wrap: wrap;
-  gap: 0.5rem;
-  margin-top: auto;
-  padding: 0.4rem 0 1.25rem;
-  background: var(--paper);
-}
-
+.panel > footer { display: flex; flex-wrap: wrap; gap: 0.5rem; padding: 0.4rem var(--inset) var(--inset) }
 .panel > footer p { width: 100%; font-size: 0.9rem }
 .panel > footer button { flex: 1; min-height: 2.9rem; font-size: 1rem; font-weight: 700; white-space: nowrap }
 
@@ -90,7 +92,7 @@ h1 span { color: white; font-weight: 400; white-space: nowrap }
 .meters i { display: block; height: 100%; background: var(--primary) }
 
 .panel h2:focus { outline: none }
-.end-mark { display: flex; justify-content: space-between; color: var(--muted-foreground); font-size: 0.78rem }
+.end-mark { display: flex; justify-content: space-between; gap: 0.5rem; color: var(--muted-foreground); font-size: 0.78rem }
 .end-mark b { letter-spacing: 0.06em; text-transform: uppercase }
 
 .rack { display: grid; flex: none; gap: 0.25rem; padding: 0; list-style: none; --swatch: 2.1rem }
@@ -171,10 +173,10 @@ h1 span { color: white; font-weight: 400; white-space: nowrap }
   h1 { font-size: 1.2rem }
   .queue button { padding: 0.2rem 0.4rem 0.2rem 0.2rem; font-size: 0.7rem }
   .queue .portrait { width: 2rem; height: 2rem }
-  .panel { padding: 0.9rem 0.9rem 0; gap: 0.45rem }
+  .panel { --inset: 0.9rem }
+  .sheet { gap: 0.45rem }
   .panel h2 { font-size: 1.2rem }
   .panel :is(.lead, .caption) { font-size: 1rem }
-  .panel > footer { padding-bottom: 0.9rem }
   .panel .steps { gap: 0.5rem; margin: 0; font-size: 0.85rem; line-height: 1.3 }
   .panel .evidence { gap: 0; padding: 0.5rem 0.8rem; --swatch: 2rem }
   .steps strong { display: inline; margin-right: 0.4rem }
@@ -193,7 +195,7 @@ h1 span { color: white; font-weight: 400; white-space: nowrap }
 
 /* Where the panel is short, the words about a close-up come before anything that can wait. */
 @media (max-height: 36rem), (max-height: 50rem) and (orientation: portrait) {
-  .caption:not(:empty) ~ footer p { display: none }
+  .sheet:has(.caption:not(:empty)) + footer p { display: none }
   .evidence > :not(h3) { display: none } /* The stage has the same two pictures. */
 }
 

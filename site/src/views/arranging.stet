@@ -20,17 +20,19 @@ pub view Arranging() {
   // Until a held row is dropped, the order on the screen isn't the one that would be judged.
   live is_mid_move = @rack.planned is some(move) and move.from != move.to
 
-  <h2 tabindex="-1" autofocus>"What comes off first?"</h2>
-  <p class="end-mark"><b>"Outermost"</b>"Drag, or tap a handle and then a place"</p>
-  <sortable.Column
-    class="rack"
-    board={@rack}
-    index={0}
-    label="Garments, from outermost to innermost"
-  >
-    view row(garment) { <Swatch garment={garment}/> }
-  </sortable.Column>
-  <p class="end-mark"><b>"Innermost"</b></p>
+  <div class="sheet">
+    <h2 tabindex="-1" autofocus>"What comes off first?"</h2>
+    <p class="end-mark"><b>"Outermost"</b>"Drag, or tap a handle and then a place"</p>
+    <sortable.Column
+      class="rack"
+      board={@rack}
+      index={0}
+      label="Garments, from outermost to innermost"
+    >
+      view row(garment) { <Swatch garment={garment}/> }
+    </sortable.Column>
+    <p class="end-mark"><b>"Innermost"</b></p>
+  </div>
   <footer>
     <button class="primary" disabled={@is_mid_move or @is_untouched} on.click={game.play(:undress)}>
       if @is_mid_move {
@@ -47,11 +49,13 @@ pub view Arranging() {
 pub view Undressing() {
   live removed = game.round.removed
 
-  <h2 tabindex="-1" autofocus>"Here goes…"</h2>
-  <p class="end-mark">
-    <b>"Outermost"</b><span role="status">"{@removed} of {game.round.answer.size} off"</span>
-  </p>
-  <Checklist/>
+  <div class="sheet">
+    <h2 tabindex="-1" autofocus>"Here goes…"</h2>
+    <p class="end-mark">
+      <b>"Outermost"</b><span role="status">"{@removed} of {game.round.answer.size} off"</span>
+    </p>
+    <Checklist/>
+  </div>
 }
 
 // The player's order, with how far the traveler has got.

@@ -9,20 +9,22 @@ pub view Boarding() {
   live good_orders = count_good_orders(@outfit.hidden, game.round.seen)
   live all_orders = count_all_orders(@outfit.hidden.size)
 
-  <h2 tabindex="-1" autofocus>"Cleared to board!"</h2>
-  <Pass/>
-  <p>
-    "Of {@all_orders.with_commas()} possible orders, just {@good_orders.with_commas()} fit what you saw."
-  </p>
-  if game.round.answer == @outfit.hidden {
-    <p>"Yours is exactly how {game.traveler.first_name} wore them."</p>
-  } else {
-    <p>"Yours is one, though {game.traveler.first_name} really wore them like this:"</p>
-    <ol class="really-worn">
-      for garment in @outfit.hidden { <li><Swatch garment={garment}/></li> }
-    </ol>
-  }
-  <Challenge/>
+  <div class="sheet">
+    <h2 tabindex="-1" autofocus>"Cleared to board!"</h2>
+    <Pass/>
+    <p>
+      "Of {@all_orders.with_commas()} possible orders, just {@good_orders.with_commas()} fit what you saw."
+    </p>
+    if game.round.answer == @outfit.hidden {
+      <p>"Yours is exactly how {game.traveler.first_name} wore them."</p>
+    } else {
+      <p>"Yours is one, though {game.traveler.first_name} really wore them like this:"</p>
+      <ol class="really-worn">
+        for garment in @outfit.hidden { <li><Swatch garment={garment}/></li> }
+      </ol>
+    }
+    <Challenge/>
+  </div>
   <footer>
     <button on.click={game.call_up(game.traveler)}>"New outfit"</button>
     if game.traveler.next() is some(next) {

@@ -24,6 +24,6 @@ pub view Challenge() {
     </span>
   </div>
   if @was_copied == false {
-    <label>"Send them this link" <input readonly value={@link}/></label>
+    <label>"Send them this link" <input readonly autofocus value={@link}/></label>
   }
 }

@@ -8,13 +8,16 @@ import ./arranging { Checklist }
 pub view Stuck(tangle: Tangle) {
   live is_replay = game.round.phase == :replay
 
-  <h2 tabindex="-1" autofocus>"Tangled at step {tangle.step + 1}!"</h2>
-  <p class="lead">
-    "{game.traveler.first_name} pulled at {tangle.inner.phrase()} "
-    "with {tangle.outer.phrase()} still on top of it."
-  </p>
-  <div role="status">
-    if @is_replay { <Evidence tangle={tangle}/> }
+  <div class="sheet">
+    <h2 tabindex="-1" autofocus>"Tangled at step {tangle.step + 1}!"</h2>
+    <p class="lead">
+      "{game.traveler.first_name} pulled at {tangle.inner.phrase()} "
+      "with {tangle.outer.phrase()} still on top of it."
+    </p>
+    <div role="status">
+      if @is_replay { <Evidence tangle={tangle}/> }
+    </div>
+    if not @is_replay { <Checklist/> }
   </div>
   if @is_replay {
     <footer>
@@ -23,8 +26,6 @@ pub view Stuck(tangle: Tangle) {
         <Icon name={icons.undo_2}/>"Fix my order"
       </button>
     </footer>
-  } else {
-    <Checklist/>
   }
 }
 

@@ -6,22 +6,27 @@ import ./words { describe }
 pub view Introduction() {
   live name = game.traveler.first_name
 
-  <h2>"{@name} is wearing the whole suitcase."</h2>
-  <p class="lead">
-    "That's {game.traveler.layers} layers, all to dodge the bag fee. "
-    "Get them all off, and the agent will waive it."
-  </p>
-  <ol class="steps">
-    <li>
-      <strong>"Watch"</strong>
-      "{@name} turns around once. You get {game.traveler.glimpses} glimpses of what lies over what."
-    </li>
-    <li><strong>"Arrange"</strong>"From memory, sort the garments from outermost to innermost."</li>
-    <li>
-      <strong>"Undress"</strong>
-      "Any order that fits what you saw will do. Any other ends in a knot."
-    </li>
-  </ol>
+  // There's nothing in it to focus, so it takes the focus itself, for the keys to scroll it.
+  <div class="sheet" key={game.traveler} tabindex="0" role="region" aria-label="How to play">
+    <h2>"{@name} is wearing the whole suitcase."</h2>
+    <p class="lead">
+      "That's {game.traveler.layers} layers, all to dodge the bag fee. "
+      "Get them all off, and the agent will waive it."
+    </p>
+    <ol class="steps">
+      <li>
+        <strong>"Watch"</strong>
+        "{@name} turns around once. You get {game.traveler.glimpses} glimpses of what lies over what."
+      </li>
+      <li>
+        <strong>"Arrange"</strong>"From memory, sort the garments from outermost to innermost."
+      </li>
+      <li>
+        <strong>"Undress"</strong>
+        "Any order that fits what you saw will do. Any other ends in a knot."
+      </li>
+    </ol>
+  </div>
   <footer>
     <button class="primary" autofocus on.click={game.play(:start_turn)}>
       <Icon name={icons.rotate_cw}/>"Turn around"
@@ -34,25 +39,27 @@ pub view Watching() {
   live total = game.round.outfit.glimpses.size
   live close_up = game.round.close_up()
 
-  <h2>
-    if @close_up is not none {
-      "Glimpse {@seen} of {@total}"
-    } else if game.is_paused {
-      "Paused"
-    } else {
-      "Turning…"
-    }
-  </h2>
-  <div class="meters" aria-hidden="true">
-    for number in 1..=@total {
-      is_current = number == @seen and @close_up is not none
-      filled = if is_current { game.progress } else if number <= @seen { 1.0 } else { 0.0 }
-      <span><i style.width="{100.0 * filled}%"></i></span>
-    }
+  <div class="sheet">
+    <h2>
+      if @close_up is not none {
+        "Glimpse {@seen} of {@total}"
+      } else if game.is_paused {
+        "Paused"
+      } else {
+        "Turning…"
+      }
+    </h2>
+    <div class="meters" aria-hidden="true">
+      for number in 1..=@total {
+        is_current = number == @seen and @close_up is not none
+        filled = if is_current { game.progress } else if number <= @seen { 1.0 } else { 0.0 }
+        <span><i style.width="{100.0 * filled}%"></i></span>
+      }
+    </div>
+    <p class="caption" role="status">
+      if @close_up is some(glimpse) { {describe(glimpse)} }
+    </p>
   </div>
-  <p class="caption" role="status">
-    if @close_up is some(glimpse) { {describe(glimpse)} }
-  </p>
   <footer>
     <p class="muted">"Pause for as long as you like, but there's no going back."</p>
     <button autofocus on.click={game.toggle_pause()}>
