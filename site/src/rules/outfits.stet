@@ -52,6 +52,7 @@ pub fn Outfit.without(self, gone: [Garment]) -> List<Garment> {
   }
 
   claim is_consistent(result, @glimpses)
+  claim has_no_repeats(result)
 
   @hidden.filter(garment => not gone.has(garment))
 }

@@ -22,6 +22,13 @@ pub fn pack(traveler: Traveler, seed: u32) -> Puzzle {
   // Nobody wins by leaving the list as it is.
   claim first_tangle(result.rack, result.outfit.glimpses) is not none
 
+  // No glimpse is short of layers, or repeats another.
+  spec glimpses = result.outfit.glimpses
+  claim every glimpse in glimpses { glimpse.layers.size > traveler.depth >= 2 }
+  claim every later in 0..glimpses.size {
+    every earlier in 0..later { glimpses[earlier].layers != glimpses[later].layers }
+  }
+
   var rng = random.stream(seed, Int(traveler))
   loop {
     outfit = dress(traveler, edit rng)

@@ -2,7 +2,7 @@
 import ./garments { Garment }
 import ./glimpses { Glimpse }
 import ./judge { Tangle, first_tangle, is_consistent, is_impossible, stays_consistent }
-import ./outfits { Outfit }
+import ./outfits { Outfit, has_no_repeats }
 import ./packing { Puzzle }
 
 pub type Phase =
@@ -82,6 +82,7 @@ pub fn Round.worn(self) -> List<Garment> {
   // Even with a wrong answer, nothing vanishes, comes back, or lies over what was seen to cover it.
   claim every garment: Garment { result.has(garment) == @answer[@removed..].has(garment) }
   claim is_consistent(result, @seen)
+  claim has_no_repeats(result)
 
   possible = @answer[..first_tangle(@answer, @seen)?.step else @answer.size]
   rest = @outfit.without(possible)
