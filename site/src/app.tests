@@ -1,4 +1,4 @@
-import test_tabs { css, open_blank_tab, wait }
+import test_tabs { BrowserTab, css, open_blank_tab, wait }
 import ./helpers { heading, labels, open_milo, wait_for, watch_the_turn }
 import ./rules/garments { Garment }
 
@@ -72,19 +72,31 @@ test "a glimpse that's paused at once can be skipped when it's been studied" {
   expect heading(tab) == "Turning…"
 }
 
-test "with reduced motion, the camera cuts to a glimpse" {
-  tab = open_blank_tab()
-  tab.set_reduced_motion(true)
-  tab.visit("/")
-  tab.set_frame_rate(4)
-  tab.click("Turn around")
+// How many different places the camera is in over the next three seconds.
+fn count_shots(tab: BrowserTab) -> Int {
   var shots = Set<Text>()
   for _ in 0..12 {
     _ = shots.add(tab.attribute(css("#stage > g:first-child"), "transform") else "")
     wait(250ms)
   }
 
-  expect heading(tab) == "Glimpse 1 of 3" and shots.size == 2
+  shots.size
+}
+
+test "with reduced motion, the camera cuts to a glimpse" {
+  tab = open_blank_tab()
+  tab.set_reduced_motion(true)
+  tab.visit("/")
+  tab.set_frame_rate(4)
+  tab.click("Turn around")
+  expect count_shots(tab) == 2 and heading(tab) == "Glimpse 1 of 3"
+}
+
+test "reduced motion can be turned on while the page is open" {
+  tab = open_milo()
+  tab.set_reduced_motion(true)
+  tab.click("Turn around")
+  expect count_shots(tab) == 2
 }
 
 test "clicking about at random breaks nothing" {
