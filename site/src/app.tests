@@ -99,6 +99,18 @@ test "reduced motion can be turned on while the page is open" {
   expect count_shots(tab) == 2
 }
 
+test "each move of the camera follows the latest choice about motion" {
+  set_time_limit(120s)
+  tab = open_milo()
+  for button in ["Turn around", "Got it"] {
+    is_reduced = each(false, true)
+    tab.set_reduced_motion(is_reduced)
+    wait(1s)
+    tab.click(button)
+    expect (count_shots(tab) == 2) == is_reduced
+  }
+}
+
 test "clicking about at random breaks nothing" {
   set_time_limit(120s)
   tab = open_milo()
