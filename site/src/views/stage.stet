@@ -14,7 +14,14 @@ import ../rules/garments { Garment }
 import ./words { remark }
 
 pub view Stage() {
-  var prefers_stillness = Window.matches_media("(prefers-reduced-motion: reduce)")
+  var prefers_stillness = false
+
+  // The preference can change at any time, so it's read as each movement begins.
+  task read_preference {
+    restart on game.round
+
+    @prefers_stillness = Window.matches_media("(prefers-reduced-motion: reduce)")
+  }
 
   // Someone who prefers stillness gets a cut in place of each movement.
   live progress = if @prefers_stillness { game.progress.round() } else { game.progress }
