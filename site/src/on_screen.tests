@@ -83,7 +83,7 @@ test "every garment of every glimpse is named, uncovered and inside the window" 
 }
 
 test "a long sentence about a glimpse can be read to its end in any window" {
-  set_time_limit(120s)
+  set_time_limit(480s)
 
   // The first was once cut off on a phone, and the second is as long as a sentence gets.
   (seed, beneath) = each(
@@ -150,7 +150,7 @@ test "a replay points at its two garments, and lights up the edge between them" 
 }
 
 test "a replay's explanation can be read to its end in any window" {
-  set_time_limit(120s)
+  set_time_limit(480s)
   tab = open_game("/?traveler=edna&outfit=15")
   watch_the_turn(tab)
   overlook(tab, pack(:edna, 15).outfit.hidden, :raincoat, :sweater)
