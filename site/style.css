@@ -125,6 +125,9 @@ h1 span { color: white; font-weight: 400; white-space: nowrap }
 .pass dt { font-size: 0.7rem; text-transform: uppercase }
 .pass dd { margin: 0; font-size: 1.1rem; font-weight: 800 }
 .stars { color: var(--amber) }
+.practice { padding: 0.1rem 0.5rem; border-radius: 0.4rem; background: var(--amber); color: var(--sign) }
+.pass .practice { margin-block: 0.35rem }
+.practice-note { font-size: 0.85rem }
 
 .really-worn { columns: 2; column-gap: 1.6rem; padding-left: 1.3rem; font-size: 0.78rem; --swatch: 1.7rem }
 .really-worn li { margin: 0 0 0.2rem; break-inside: avoid }

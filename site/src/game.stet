@@ -1,23 +1,29 @@
 // The round that's being played, and the stars that are saved.
 import router
 import storage
-import ./rules/packing { pack }
-import ./rules/playback { Playback }
-import ./rules/round { Command, Round }
+import ./rules/goes { Go, Record }
+import ./rules/packing { Deal, pack }
+import ./rules/round { Command }
 import ./rules/scores { Scores }
 import ./rules/travelers { Traveler }
+import ./saves
 
 live saved_scores = storage.slot("scores", Scores {})
 pub live scores = @saved_scores.value
 
-pub var traveler = linked_traveler() else @scores.next_in_line()
-pub var seed = linked_seed() else fresh_seed()
-var playback = Playback(Round(pack(@traveler, @seed)))
+pub var deal = linked_deal(@scores.next_in_line())
+var go = open(@deal)
 
-pub live round = @playback.round
-pub live is_paused = @playback.is_paused
-pub live progress = @playback.progress()
-pub live can_skip = @playback.can_skip()
+pub live traveler = @deal.traveler
+pub live round = @go.playback.round
+pub live is_paused = @go.playback.is_paused
+pub live progress = @go.playback.progress()
+pub live can_skip = @go.playback.can_skip()
+pub live tangles = @go.tangles
+pub live is_practice = @go.is_practice
+pub live stars = @go.stars()
+
+live other_tabs = storage.watch("outfit/", on.outside_change: @go.catch_up(saves.load(@deal)))
 
 fn linked_traveler() -> Traveler? { Traveler.from_name(try router.query("traveler")) }
 
@@ -26,37 +32,50 @@ fn linked_seed() -> u32? {
   u32.of(try digits.to_int())
 }
 
-fn fresh_seed() -> u32 { u32(Random.below(1_000_000)) }
+fn linked_deal(next_in_line: Traveler) -> Deal {
+  chosen = linked_traveler() else next_in_line
+  Deal { traveler: chosen, seed: linked_seed() else return saves.new_deal(chosen) }
+}
+
+fn open(chosen: Deal) -> Go { Go(pack(chosen.traveler, chosen.seed), saves.load(chosen)) }
 
 // Brings a traveler to the gate in a new outfit.
 pub fn call_up(next: Traveler) {
-  @traveler = next
-  @seed = fresh_seed()
-  @playback = Playback(Round(pack(next, @seed)))
+  @deal = saves.new_deal(next)
+  @go = open(@deal)
 
   // Otherwise a reload would go back to the outfit in a friend's link.
   if router.query("outfit") is not none { router.replace("./") }
 }
 
-pub fn play(command: Command) { @playback.play(command) }
+// Every step starts from the newest record, since a tab that was frozen hears nothing of the
+// others.
+fn with_record(step: fn(edit Record)) {
+  before = saves.load(@deal)
+  var record = copy before
+  step(edit record)
+  if record != before { saves.save(@deal, record) }
+}
 
-pub fn toggle_pause() { @playback.toggle_pause() }
+pub fn play(command: Command) { with_record((edit record) => @go.play(command, edit record)) }
 
-fn save_score(boarded: Traveler, stars: Int) {
-  @saved_scores.change(it => it.record(boarded, stars))
+pub fn toggle_pause() { @go.toggle_pause() }
+
+fn save_score(boarded: Traveler, earned: Int) {
+  @saved_scores.change(it => it.record(boarded, earned))
 }
 
 task run_clock {
-  run while @playback.needs_frames()
+  run while @go.playback.needs_frames()
 
   var last_frame = await Window.next_frame()
   loop {
     now = await Window.next_frame()
     gap = Duration.from_float_seconds((now - last_frame) / 1000.0) else panic("a frame had no time")
     last_frame = now
-    @playback.tick(gap)
+    with_record((edit record) => @go.tick(gap, edit record))
 
     // Only the clock takes a garment off, so this is where every traveler boards.
-    if @round.phase == :boarded { save_score(@traveler, @round.stars()) }
+    if @stars is some(earned) { save_score(@traveler, earned) }
   }
 }

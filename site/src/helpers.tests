@@ -3,7 +3,13 @@ import test_tabs { BoundingBox, BrowserTab, becomes_true, css, open_tab }
 import ./rules/garments { Garment }
 
 // Milo wears a blouse, a pajama top, a vest and a raincoat, and only that order works.
-pub fn open_milo() -> BrowserTab { open_game("/?traveler=milo&outfit=1") }
+pub const milos_link = "/?traveler=milo&outfit=1"
+pub const milos_order = [Garment.blouse, :pajamas, :vest, :raincoat]
+
+// This tangles at step 3, on what glimpse 3 showed.
+pub const milos_mistake = [Garment.blouse, :pajamas, :raincoat, :vest]
+
+pub fn open_milo() -> BrowserTab { open_game(milos_link) }
 
 pub fn open_game(address: Str) -> BrowserTab {
   tab = open_tab(address)
@@ -37,6 +43,27 @@ pub fn arrange(tab: BrowserTab, order: [Garment]) {
   }
 
   expect rack(tab) == order.map(garment => "{garment.label}")
+}
+
+pub fn hand_in(tab: BrowserTab, order: [Garment]) {
+  arrange(tab, order)
+  tab.click("Undress in this order")
+}
+
+pub fn wait_for_replay(tab: BrowserTab) {
+  expect becomes_true(30s, () => tab.is_visible("Fix my order"))
+}
+
+// Waits for the boarding pass, and gives its stars and its tangles.
+pub fn read_pass(tab: BrowserTab) -> List<Text> {
+  wait_for(tab, "Cleared to board!")
+  tab.texts(css(".pass p > *, .pass dl > :last-child dd"))
+}
+
+pub fn board(tab: BrowserTab, order: [Garment]) {
+  watch_the_turn(tab)
+  hand_in(tab, order)
+  wait_for(tab, "Cleared to board!")
 }
 
 pub fn fill(garment: Garment) -> Text { "url(#cloth-{Int(garment)})" }

@@ -1,19 +1,11 @@
 import test_tabs { BrowserTab, becomes_true, css, wait }
 import ./helpers {
-  arrange, cloths, heading, labels, open_game, open_milo, rack, wait_for, watch_the_turn,
+  arrange, board, cloths, heading, labels, milos_order, open_game, open_milo, rack, wait_for,
+  watch_the_turn,
 }
 import ./rules/garments { Garment }
 
 with test_tabs
-
-const milos_order = [Garment.blouse, :pajamas, :vest, :raincoat]
-
-fn board(tab: BrowserTab, order: [Garment]) {
-  watch_the_turn(tab)
-  arrange(tab, order)
-  tab.click("Undress in this order")
-  wait_for(tab, "Cleared to board!")
-}
 
 test "stars are kept, and a reload goes on with the next traveler in line" {
   set_time_limit(120s)

@@ -10,6 +10,9 @@ import ./travelers { Traveler }
 // More tries make the glimpses say more, and so leave fewer orders that work.
 const tries_per_glimpse = 6
 
+// What a link names.
+pub data Deal { traveler: Traveler, seed: u32 }
+
 // `rack` is the order in which the garments are first listed.
 pub type Puzzle { pub readonly outfit: Outfit, pub readonly rack: List<Garment> }
   claim is_permutation(@rack, @outfit.hidden)

@@ -26,7 +26,6 @@ pub type Round {
   pub readonly phase: Phase = :ready,
   pub readonly seen: List<Glimpse> = [],
   pub readonly removed: Size = 0,
-  pub readonly tangles: Int = 0,
 }
   claim is_permutation(@answer, @outfit.hidden)
   // The player is shown every glimpse before they're asked for an answer.
@@ -42,14 +41,13 @@ pub type Round {
   }
   claim if @phase.is_stuck() { is_caught(@answer, @seen, @removed) }
   claim if @phase == :boarded { @removed == @answer.size }
-  claim @tangles >= 0
 
 fn is_caught(answer: [Garment], seen: [Glimpse], step: Int) -> Bool {
   first_tangle(answer, seen) is some(tangle) and tangle.step == step
 }
 
 pub fn Round.new(puzzle: Puzzle) -> Round {
-  claim result.seen.is_empty() and result.phase == :ready and result.tangles == 0
+  claim result.seen.is_empty() and result.phase == :ready
   claim result.outfit == puzzle.outfit and result.answer == puzzle.rack
 
   Round { outfit: puzzle.outfit, answer: puzzle.rack }
@@ -94,16 +92,6 @@ pub fn Round.worn(self) -> List<Garment> {
   prove is_consistent(rest, @seen)
   proof stays_consistent(possible[@removed..], rest, @seen)
   possible[@removed..].list() + rest
-}
-
-pub fn Round.stars(self) -> Int {
-  claim result == match @tangles {
-    0 => 3
-    1 => 2
-    else => 1
-  }
-
-  max(1, 3 - @tangles)
 }
 
 // `carry_on` ends a phase that runs by the clock.
@@ -174,8 +162,7 @@ pub fn Round.apply(edit self, command: Command) {
     @removed == old @removed + 1 and @phase is :undressing | :tangled | :boarded
   }
 
-  // Each tangle is counted once, as it happens, and the knot stays put until the next try.
-  claim @tangles == old @tangles + if @phase == :tangled and old @phase != :tangled { 1 } else { 0 }
+  // The knot stays put until the next try.
   claim if @phase is :rewinding | :replay { @tangle() == (old self).tangle() }
 
   match (@phase, command) {
@@ -211,7 +198,6 @@ fn Round.reach_step(edit self, step: Size) {
   @removed = step
   if is_caught(@answer, @seen, step) {
     @phase = :tangled
-    @tangles += 1
   } else {
     @phase = if step == @answer.size { :boarded } else { :undressing }
   }

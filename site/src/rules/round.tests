@@ -24,18 +24,18 @@ test "the hidden order boards, after one step for each garment" (traveler: Trave
     round.apply(:carry_on)
   }
 
-  expect round.phase == :boarded and round.stars() == 3
+  expect round.phase == :boarded
 }
 
-test "a tangle leads to a replay and another try, and costs a star until one is left" {
+test "a tangle leads to a replay and another try" {
   var round = after_the_turn(:milo, 1)
   arrange(edit round, [:blouse, :pajamas, :raincoat, :vest])
-  for stars in [2, 1, 1] {
+  for _ in 0..3 {
     round.apply(:undress)
     for _ in 0..2 { round.apply(:carry_on) }
     expect round.phase == :tangled and round.worn() == [:vest, :raincoat]
     for _ in 0..2 { round.apply(:carry_on) }
-    expect round.close_up()?.spot == :seam and round.stars() == stars
+    expect round.close_up()?.spot == :seam
     round.apply(:try_again)
     expect round.phase == :arranging and round.worn().size == 4
   }

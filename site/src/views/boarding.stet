@@ -35,15 +35,20 @@ pub view Boarding() {
 
 view Pass() {
   <div class="pass">
-    <p>"Boarding pass"<Stars count={game.round.stars()}/></p>
+    <p>
+      "Boarding pass"
+      if game.stars is some(count) { <Stars count={count}/> } else { <Practice/> }
+    </p>
     <dl>
       <div><dt>"Name"</dt><dd>{game.traveler.first_name}</dd></div>
       <div><dt>"To"</dt><dd>{game.traveler.city}</dd></div>
       <div><dt>"Layers"</dt><dd>{game.round.removed}</dd></div>
-      <div><dt>"Tangles"</dt><dd>{game.round.tangles}</dd></div>
+      <div><dt>"Tangles"</dt><dd>{game.tangles}</dd></div>
     </dl>
   </div>
 }
+
+pub view Practice() { <b class="practice">"Practice"</b> }
 
 pub view Stars(count: Int) {
   <span class="stars" role="img" aria-label="{count} of 3 stars">

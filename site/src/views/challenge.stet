@@ -11,7 +11,7 @@ pub view Challenge() {
     skip if running
 
     page_address = window.location.origin + window.location.pathname
-    @link = "{page_address}?traveler={game.traveler.name}&outfit={game.seed}"
+    @link = "{page_address}?traveler={game.traveler.name}&outfit={game.deal.seed}"
     @was_copied = await Clipboard.write(@link)
   }
 

@@ -47,7 +47,9 @@ pub view Stage() {
         }
       </Coloring>
     </g>
-    if remark(game.round, game.traveler) is some(words) { <Bubble words={words} key={words}/> }
+    if remark(game.round, game.tangles, game.traveler) is some(words) {
+      <Bubble words={words} key={words}/>
+    }
     if @shot.closeness > 0.0 { <Vignette strength={@shot.closeness}/> }
     if game.round.close_up() is some(glimpse) {
       <Labels

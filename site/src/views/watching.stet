@@ -1,6 +1,7 @@
 // The panel before and during the turn.
 import icons { Icon }
 import ../game
+import ./boarding { Practice }
 import ./words { describe }
 
 pub view Introduction() {
@@ -9,6 +10,9 @@ pub view Introduction() {
   // There's nothing in it to focus, so it takes the focus itself, for the keys to scroll it.
   <div class="sheet" key={game.traveler} tabindex="0" role="region" aria-label="How to play">
     <h2>"{@name} is wearing the whole suitcase."</h2>
+    if game.is_practice {
+      <p class="practice-note"><Practice/>" Only a first go earns stars."</p>
+    }
     <p class="lead">
       "That's {game.traveler.layers} layers, all to dodge the bag fee. "
       "Get them all off, and the agent will waive it."

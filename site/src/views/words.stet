@@ -9,11 +9,11 @@ pub fn describe(glimpse: Glimpse) -> Text {
   "At the {glimpse.spot.label}: {glimpse.layers.map(garment => garment.phrase()).join(" over ")}."
 }
 
-pub fn remark(round: Round, traveler: Traveler) -> Text? {
+pub fn remark(round: Round, tangles: Size, traveler: Traveler) -> Text? {
   match round.phase {
     :ready => traveler.excuse
-    :arranging => if round.tangles == 0 { "There. All tucked in." } else { "That never happened." }
-    :tangled => cries[(round.tangles + round.removed) % cries.size]
+    :arranging => if tangles == 0 { "There. All tucked in." } else { "That never happened." }
+    :tangled => cries[(tangles + round.removed) % cries.size]
     :boarded => "I have elbows!"
     else => none
   }

@@ -1,0 +1,25 @@
+// What the browser keeps of each outfit. Each has a key of its own, so that tabs with different
+// outfits can't undo each other's saves, and one that's damaged takes no other with it.
+import json
+import ./rules/goes { Record }
+import ./rules/packing { Deal }
+import ./rules/travelers { Traveler }
+
+fn key(deal: Deal) -> Text { "outfit/{deal.traveler.name}-{deal.seed}" }
+
+// An outfit that's dealt as new is never practice.
+pub fn new_deal(traveler: Traveler) -> Deal {
+  loop {
+    deal = Deal { traveler, seed: u32(Random.below(1_000_000)) }
+    if Storage.get(:local, key(deal)) is none { return deal }
+  }
+}
+
+// A record that can't be read was left by an earlier go, so the next isn't the first.
+pub fn load(deal: Deal) -> Record {
+  text = Storage.get(:local, key(deal)) else return Record(0)
+  json.try_decode<Record>(text) else Record(1)
+}
+
+// If the browser can't save, the go carries on from what this tab knows.
+pub fn save(deal: Deal, record: Record) { _ = Storage.set(:local, key(deal), json.encode(record)) }
