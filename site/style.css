@@ -70,6 +70,10 @@ h1 span { color: white; font-weight: 400; white-space: nowrap }
 .panel > footer p { width: 100%; font-size: 0.9rem }
 .panel > footer button { flex: 1; min-height: 2.9rem; font-size: 1rem; font-weight: 700; white-space: nowrap }
 
+/* The list's buttons share a row whatever they say, so the list doesn't move under a held garment. */
+.arranging .panel > footer button { padding-inline: 0.5rem; font-size: 0.9rem; line-height: 1.1; white-space: normal }
+.arranging .panel > footer button:not(.primary) { flex: none }
+
 .panel .steps { display: grid; gap: 1.1rem; margin-top: 1rem; padding: 0; list-style: none; counter-reset: step }
 .steps li { position: relative; margin: 0; padding-left: 3rem; counter-increment: step }
 .steps strong { display: block }

@@ -1,5 +1,7 @@
+import widgets/dialog
 import ./art/fabrics { Fabrics }
 import ./game
+import ./rules/goes { Go }
 import ./rules/playback { Playback }
 import ./rules/round { Round }
 import ./views/arranging { Arranging, Undressing }
@@ -12,9 +14,12 @@ import ./views/watching { Introduction, Watching }
 // No command gets past the clock's rules.
 claim never uses Round.apply except [Playback.play, Playback.tick]
 
+// A round is given up only if the player agrees.
+claim before Go.give_up(_, _) { dialog.confirm returned true }
+
 view Page() {
   <main
-    class.under-way={game.round.phase is not :ready | :boarded}
+    class.under-way={game.round.phase.is_in_progress()}
     class.arranging={game.round.phase == :arranging}
   >
     <Fabrics/>
@@ -35,5 +40,6 @@ view Page() {
         :boarded => <Boarding/>
       }
     </section>
+    <dialog.ConfirmDialog/>
   </main>
 }

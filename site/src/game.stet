@@ -1,6 +1,7 @@
 // The round that's being played, and the stars that are saved.
 import router
 import storage
+import widgets/dialog
 import ./rules/goes { Go, Record }
 import ./rules/packing { Deal, pack }
 import ./rules/round { Command }
@@ -40,7 +41,22 @@ fn linked_deal(next_in_line: Traveler) -> Deal {
 fn open(chosen: Deal) -> Go { Go(pack(chosen.traveler, chosen.seed), saves.load(chosen)) }
 
 // Brings a traveler to the gate in a new outfit.
-pub fn call_up(next: Traveler) {
+pub action call_up(next: Traveler) {
+  skip if running
+
+  if @round.phase == :ready and next == @traveler { return }
+  if @round.phase.is_in_progress() {
+    is_agreed = await dialog.confirm(
+      "Give up this round?",
+      detail: "You could play {@traveler.first_name}'s outfit again only as practice.",
+      accept: "Give up",
+      decline: "Keep playing",
+      is_destructive: true,
+    )
+    if not is_agreed { return }
+    with_record((edit record) => @go.give_up(edit record))
+  }
+
   @deal = saves.new_deal(next)
   @go = open(@deal)
 
@@ -66,7 +82,8 @@ fn save_score(boarded: Traveler, earned: Int) {
 }
 
 task run_clock {
-  run while @go.playback.needs_frames()
+  // The clock stands still while the question about giving up covers the stage.
+  run while @go.playback.needs_frames() and not call_up.running
 
   var last_frame = await Window.next_frame()
   loop {

@@ -66,6 +66,7 @@ test "a traveler who's called up in the middle of a paused turn starts afresh" {
   wait_for(tab, "Glimpse 2 of 3")
   tab.click("Pause")
   tab.click("Edna, 11 layers, 0 of 3 stars")
+  tab.click("Give up")
   wait(10s)
   expect heading(tab) == "Edna is wearing the whole suitcase."
   tab.click("Turn around")

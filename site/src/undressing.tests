@@ -62,7 +62,7 @@ test "an order can't be handed in while a row is held out of its place" {
   tab.press_in("Move Checkered vest", "space")
   tab.press("up")
   expect tab.is_disabled("Drop the garment first")
-  tab.point_at(css("footer"), 100.0, 30.0)
+  tab.point_at(css("footer"), 250.0, 30.0)
   tab.pointer_down()
   tab.pointer_up()
   expect heading(tab) == "What comes off first?"

@@ -79,6 +79,10 @@ pub fn Go.tick(edit self, gap: Duration, edit record: Record) {
   if @playback.round.phase != phase { @note(edit record) }
 }
 
+pub fn Go.give_up(self, edit record: Record) {
+  if record.goes_ended <= @number { record = Record(@number + 1) }
+}
+
 fn Go.note(self, edit record: Record) {
   if record.goes_ended > @number { return }
   record = if @playback.round.phase == :boarded {

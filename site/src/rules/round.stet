@@ -18,6 +18,8 @@ pub type Phase =
 
 pub fn Phase.is_watching(self) -> Bool { self is :ready | :turning | :showing }
 
+pub fn Phase.is_in_progress(self) -> Bool { self is not :ready | :boarded }
+
 pub fn Phase.is_stuck(self) -> Bool { self is :tangled | :rewinding | :replay }
 
 pub type Round {

@@ -34,6 +34,7 @@ pub view Arranging() {
     <p class="end-mark"><b>"Innermost"</b></p>
   </div>
   <footer>
+    <button on.click={game.call_up(game.traveler)}>"New outfit"</button>
     <button class="primary" disabled={@is_mid_move or @is_untouched} on.click={game.play(:undress)}>
       if @is_mid_move {
         "Drop the garment first"

@@ -1,0 +1,72 @@
+import test_tabs { css, role, wait }
+import ./helpers {
+  arrange, board, hand_in, heading, labels, milos_link, milos_mistake, milos_order, open_milo, rack,
+  read_pass, wait_for, wait_for_replay, watch_the_turn,
+}
+
+with test_tabs
+
+test "a portrait asks before it ends a round, and an outfit that's given up becomes practice" {
+  set_time_limit(120s)
+  tab = open_milo()
+  tab.resize(1280, 720)
+  tab.click("Milo, 4 layers, 0 of 3 stars")
+  expect tab.address() == milos_link and not tab.is_visible(role(:dialog))
+  tab.click("Turn around")
+  wait_for(tab, "Glimpse 2 of 3")
+  tab.click("Edna, 11 layers, 0 of 3 stars")
+  wait(1m)
+  tab.click("Keep playing")
+  expect heading(tab) == "Glimpse 2 of 3"
+  expect labels(tab) == ["Dotted blouse", "Starry pajama top", "Checkered vest"]
+  tab.click("Edna, 11 layers, 0 of 3 stars")
+  tab.click("Give up")
+  expect heading(tab) == "Edna is wearing the whole suitcase." and not tab.is_visible("Practice")
+
+  tab.visit(milos_link)
+  expect tab.is_visible("Practice")
+  board(tab, milos_order)
+  expect read_pass(tab) == ["Practice", "0"] and tab.is_visible("Milo, 4 layers, 0 of 3 stars")
+}
+
+test "declining changes nothing at the list, in the undressing or at a replay" {
+  set_time_limit(120s)
+  tab = open_milo()
+  watch_the_turn(tab)
+  arrange(tab, milos_mistake)
+  arranged = rack(tab)
+  tab.click("New outfit")
+  expect tab.is_visible("Give up this round?")
+  tab.press("escape")
+  expect rack(tab) == arranged
+
+  tab.click("Undress in this order")
+  tab.click("Milo, 4 layers, 0 of 3 stars")
+  wait(1m)
+  tab.click("Keep playing")
+  expect tab.is_visible("0 of 4 off")
+
+  wait_for_replay(tab)
+  tab.click("New outfit")
+  tab.click("Keep playing")
+  tab.click("Fix my order")
+  hand_in(tab, milos_order)
+  expect read_pass(tab) == ["★★☆", "1"]
+}
+
+test "the list offers a new outfit" {
+  tab = open_milo()
+  watch_the_turn(tab)
+  tab.click("New outfit")
+  tab.click("Give up")
+  expect heading(tab) == "Milo is wearing the whole suitcase." and not tab.is_visible("Practice")
+  expect tab.address() == "/"
+}
+
+test "choosing another traveler before the turn asks nothing, and uses up no go" {
+  tab = open_milo()
+  tab.click("Edna, 11 layers, 0 of 3 stars")
+  expect heading(tab) == "Edna is wearing the whole suitcase."
+  tab.visit(milos_link)
+  expect not tab.is_visible("Practice")
+}
