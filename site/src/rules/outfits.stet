@@ -45,6 +45,13 @@ pub fn Outfit.untuck(edit self, spot: Spot, peeking: [Garment]) {
   @glimpses.push(Glimpse { spot, layers })
 }
 
+// Whether an order has each of the garments once, and no other.
+pub fn Outfit.is_listed_by(self, order: [Garment]) -> Bool {
+  claim result == is_permutation(order, @hidden)
+
+  Garment.all.all(garment => order.count(it => it == garment) == @hidden.count(it => it == garment))
+}
+
 // The hidden order, less some of its garments.
 pub fn Outfit.without(self, gone: [Garment]) -> List<Garment> {
   claim every garment: Garment {

@@ -16,14 +16,13 @@ pub data Deal { traveler: Traveler, seed: u32 }
 // `rack` is the order in which the garments are first listed.
 pub type Puzzle { pub readonly outfit: Outfit, pub readonly rack: List<Garment> }
   claim is_permutation(@rack, @outfit.hidden)
+  // Nobody wins by leaving the list as it is.
+  claim first_tangle(@rack, @outfit.glimpses) is not none
 
 pub fn pack(traveler: Traveler, seed: u32) -> Puzzle {
   claim every garment in result.outfit.hidden {
     any glimpse in result.outfit.glimpses { glimpse.layers.has(garment) }
   }
-
-  // Nobody wins by leaving the list as it is.
-  claim first_tangle(result.rack, result.outfit.glimpses) is not none
 
   // No glimpse is short of layers, or repeats another.
   spec glimpses = result.outfit.glimpses

@@ -1,4 +1,6 @@
 // A round as it's played, with the clock that moves it along.
+import ./bookmarks { Bookmark }
+import ./outfits { Outfit }
 import ./round { Command, Round, way_out }
 
 // A glimpse can't be skipped until it has been on screen for this long.
@@ -7,6 +9,9 @@ const shortest_look = 800ms
 // A longer gap between frames counts as this long, so a glimpse can't run out unseen while the tab
 // is hidden or the device is stalled.
 const longest_frame = 250ms
+
+// A glimpse's time is rounded down to this in a bookmark, so that it isn't saved at every frame.
+const bookmark_step = 250ms
 
 // A phase that has no duration waits for the player.
 fn duration(round: Round) -> Duration? {
@@ -42,6 +47,18 @@ pub fn Playback.new(round: Round) -> Playback {
   claim result.elapsed == 0s and result.wait_to_skip == 800ms
 
   Playback { round }
+}
+
+pub fn Playback.bookmark(self) -> Bookmark? {
+  @round.bookmark(@elapsed.round_down(bookmark_step).ms())
+}
+
+// A turn comes back paused, so that no glimpse runs out while the player is finding their place.
+pub fn Playback.resume(outfit: Outfit, bookmark: Bookmark) -> Playback? {
+  round = try Round.resume(outfit, bookmark)
+  :turn(_, shown_ms) = bookmark.progress else return Playback(round)
+  if shown_ms >= (try duration(round)).ms() { return none }
+  Playback { round, is_paused: true, elapsed: Duration.from_ms(shown_ms) }
 }
 
 // How far the phase has got, from 0 to 1.

@@ -1,4 +1,5 @@
 // One traveler's time at the gate, from their turn to their boarding.
+import ./bookmarks { Bookmark, Progress }
 import ./garments { Garment }
 import ./glimpses { Glimpse }
 import ./judge { Tangle, first_tangle, is_consistent, is_impossible, stays_consistent }
@@ -22,14 +23,18 @@ pub fn Phase.is_in_progress(self) -> Bool { self is not :ready | :boarded }
 
 pub fn Phase.is_stuck(self) -> Bool { self is :tangled | :rewinding | :replay }
 
+// `wrong_order` is what the list opens with: the order that was dealt, or the last one that tangled.
 pub type Round {
   pub readonly outfit: Outfit,
   pub readonly answer: List<Garment>,
+  pub readonly wrong_order: List<Garment>,
   pub readonly phase: Phase = :ready,
   pub readonly seen: List<Glimpse> = [],
   pub readonly removed: Size = 0,
 }
   claim is_permutation(@answer, @outfit.hidden)
+  claim is_permutation(@wrong_order, @outfit.hidden)
+  claim first_tangle(@wrong_order, @outfit.glimpses) is not none
   // The player is shown every glimpse before they're asked for an answer.
   claim @seen.size <= @outfit.glimpses.size and @seen == @outfit.glimpses[..@seen.size]
   claim @phase.is_watching() or @seen.size == @outfit.glimpses.size
@@ -52,7 +57,7 @@ pub fn Round.new(puzzle: Puzzle) -> Round {
   claim result.seen.is_empty() and result.phase == :ready
   claim result.outfit == puzzle.outfit and result.answer == puzzle.rack
 
-  Round { outfit: puzzle.outfit, answer: puzzle.rack }
+  Round { outfit: puzzle.outfit, answer: puzzle.rack, wrong_order: puzzle.rack }
 }
 
 // What the traveler is stuck on.
@@ -187,6 +192,7 @@ pub fn Round.apply(edit self, command: Command) {
     (:rewinding, :carry_on) => @phase = :replay
     (:replay, :try_again) => {
       @removed = 0
+      @wrong_order = @answer
       @phase = :arranging
     }
     else => {}
@@ -202,6 +208,44 @@ fn Round.reach_step(edit self, step: Size) {
     @phase = :tangled
   } else {
     @phase = if step == @answer.size { :boarded } else { :undressing }
+  }
+}
+
+// A round in progress has a bookmark. `shown_ms` is how long the close-up has been on screen.
+pub fn Round.bookmark(self, shown_ms: Size) -> Bookmark? {
+  claim (result is none) == (@phase is :ready | :boarded)
+
+  progress: Progress = match @phase {
+    :ready | :boarded => return none
+    :turning if @seen.size < @outfit.glimpses.size => :turn(@seen.size, 0)
+    :showing => :turn(@seen.size - 1, shown_ms)
+    :turning | :arranging => :list
+    :undressing | :tangled | :rewinding => :handed_in(@removed)
+    :replay => :replay
+  }
+
+  Bookmark { progress, answer: @answer, wrong_order: @wrong_order }
+}
+
+// The round at a bookmark, or none if no round of this outfit could be there.
+pub fn Round.resume(outfit: Outfit, bookmark: Bookmark) -> Round? {
+  (answer, wrong_order, glimpses) = (bookmark.answer, bookmark.wrong_order, outfit.glimpses)
+  if not outfit.is_listed_by(answer) or not outfit.is_listed_by(wrong_order) { return none }
+  if first_tangle(wrong_order, glimpses) is none { return none }
+
+  at_list = Round { outfit, answer, wrong_order, phase: :arranging, seen: glimpses }
+  tangle = first_tangle(answer, glimpses)
+  match bookmark.progress {
+    :turn(finished, _) if finished < glimpses.size =>
+      Round { ..at_list, phase: :showing, seen: glimpses[..finished + 1] }
+    :list => at_list
+    :handed_in(removed) if removed < answer.size and removed <= (tangle?.step else removed) => {
+      var round = at_list
+      round.reach_step(removed)
+      round
+    }
+    :replay => Round { ..at_list, phase: :replay, removed: try tangle?.step }
+    else => none
   }
 }
 

@@ -7,8 +7,7 @@ import ../rules/garments { Garment }
 
 pub view Arranging() {
   // The list always starts out wrong, so a stray click that handed it in would cost a star.
-  var first_order = game.round.answer
-  live is_untouched = game.round.answer == @first_order
+  live is_untouched = game.round.answer == game.round.wrong_order
   live lists = [game.round.answer]
   live rack = sortable.board(
     @lists,
