@@ -1,7 +1,7 @@
 import test_tabs { css }
 import ./helpers {
-  board, hand_in, milos_link, milos_mistake, milos_order, open_milo, read_pass, wait_for_replay,
-  watch_the_turn,
+  board, hand_in, heading, milos_link, milos_mistake, milos_order, open_milo, read_pass,
+  wait_for_replay, watch_the_turn,
 }
 
 with test_tabs
@@ -23,4 +23,26 @@ test "an outfit that has been boarded opens as practice, which saves no stars" {
   expect read_pass(tab) == ["Practice", "0"] and tab.is_visible("Milo, 4 layers, 2 of 3 stars")
   tab.click("New outfit")
   expect not tab.is_visible("Practice")
+}
+
+test "a tangle in either tab counts, and only the first boarding earns stars" {
+  set_time_limit(120s)
+  first = open_milo()
+  watch_the_turn(first)
+  second = open_milo()
+  expect heading(second) == "What comes off first?"
+  hand_in(first, milos_mistake)
+  wait_for_replay(first)
+  hand_in(second, milos_order)
+  expect read_pass(second) == ["★★☆", "1"] and second.is_visible("Milo, 4 layers, 2 of 3 stars")
+  first.click("Fix my order")
+  hand_in(first, milos_order)
+  expect read_pass(first) == ["Practice", "1"] and first.is_visible("Milo, 4 layers, 2 of 3 stars")
+}
+
+test "a tab that has heard nothing of a boarding still knows that it's practice" {
+  tab = open_milo()
+  tab.store(:local, "outfit/milo-1", `{"goes_ended":1,"tangles":0}`, is_heard: false)
+  board(tab, milos_order)
+  expect read_pass(tab) == ["Practice", "0"]
 }

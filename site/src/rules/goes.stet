@@ -1,12 +1,13 @@
 // A tab's go at an outfit, and the record that it shares with every other go at that outfit.
 import json { Json }
+import ./bookmarks { Bookmark }
 import ./judge { first_tangle, is_consistent }
 import ./packing { Puzzle }
 import ./playback { Playback }
 import ./round { Command, Round }
 
-// `goes_ended` counts those that were boarded or given up, and `tangles` is for the go after them.
-pub data Record { goes_ended: Size, tangles: Size }
+// `goes_ended` counts those that were boarded or given up, and the rest is about the go after them.
+pub data Record { goes_ended: Size, tangles: Size, bookmark: Bookmark? = none }
 pub Record is Json { is_saved = true }
 
 pub fn Record.new(goes_ended: Size) -> Record { Record { goes_ended, tangles: 0 } }
@@ -22,8 +23,6 @@ pub type Go {
   claim @number == 0 or @is_practice
 
 pub fn Go.new(puzzle: Puzzle, record: Record) -> Go {
-  claim result.is_practice == (record.goes_ended > 0) and result.tangles == record.tangles
-
   var go = Go { playback: Playback(Round(puzzle)) }
   go.catch_up(record)
   go
@@ -44,39 +43,52 @@ pub fn Go.stars(self) -> Int? {
   max(1, 3 - @tangles)
 }
 
-// Takes in what other tabs have done.
+// Takes in what other tabs have done. In the turn it follows them, so that no glimpse is shown a
+// second time. After that, each tab has its own list.
 pub fn Go.catch_up(edit self, record: Record) {
-  match @playback.round.phase {
-    :boarded => return
-    :ready => self = Go {
-      playback: @playback,
-      is_practice: record.goes_ended > 0,
-      number: record.goes_ended,
+  if @playback.round.phase == :boarded { return }
+  if @playback.round.phase == :ready { return @join(record) }
+  if record.goes_ended > @number { @is_practice = true }
+  if record.goes_ended != @number { return }
+
+  @tangles = max(@tangles, record.tangles)
+  (some(mine), some(saved)) = (@playback.bookmark(), record.bookmark) else return
+  if mine.is_behind(saved) and Playback.resume(@playback.round.outfit, saved) is some(on) {
+    @playback = on
+  }
+}
+
+// A go that can't be resumed has been had all the same, so the one after it isn't the first.
+fn Go.join(edit self, record: Record) {
+  (@number, @tangles) = (record.goes_ended, record.tangles)
+  if record.bookmark is some(saved) {
+    match Playback.resume(@playback.round.outfit, saved) {
+      some(resumed) => @playback = resumed
+      none => (@number, @tangles) = (record.goes_ended + 1, 0)
     }
-    else => if record.goes_ended > @number { @is_practice = true }
   }
 
-  if record.goes_ended == @number { @tangles = max(@tangles, record.tangles) }
+  @is_practice = @number > 0
 }
 
 pub fn Go.toggle_pause(edit self) { @playback.toggle_pause() }
 
 pub fn Go.play(edit self, command: Command, edit record: Record) {
   @catch_up(record)
-  round = copy @playback.round
+  (round, before) = (copy @playback.round, @playback.bookmark())
   @playback.play(command)
 
   // An order that's handed in stands, so its tangle is counted now, before a reload can dodge it.
   is_handed_in = round.phase == :arranging and command == :undress
   if is_handed_in and first_tangle(round.answer, round.seen) is not none { @tangles += 1 }
-  if @playback.round != round { @note(edit record) }
+  if @playback.bookmark() != before { @note(edit record) }
 }
 
 pub fn Go.tick(edit self, gap: Duration, edit record: Record) {
   @catch_up(record)
-  phase = @playback.round.phase
+  before = @playback.bookmark()
   @playback.tick(gap)
-  if @playback.round.phase != phase { @note(edit record) }
+  if @playback.bookmark() != before { @note(edit record) }
 }
 
 pub fn Go.give_up(self, edit record: Record) {
@@ -85,9 +97,15 @@ pub fn Go.give_up(self, edit record: Record) {
 
 fn Go.note(self, edit record: Record) {
   if record.goes_ended > @number { return }
-  record = if @playback.round.phase == :boarded {
-    Record(@number + 1)
-  } else {
-    Record { goes_ended: @number, tangles: @tangles }
+  mine = @playback.bookmark() else {
+    record = Record(@number + 1)
+    return
   }
+
+  bookmark = match record.bookmark {
+    some(saved) if record.goes_ended == @number and saved.outranks(mine) => copy saved
+    else => mine
+  }
+
+  record = Record { goes_ended: @number, tangles: @tangles, bookmark }
 }

@@ -47,9 +47,35 @@ test "each tangle costs a star until one is left, and a second go earns none" {
 
 test "a wrong order counts, though its tab is closed before the tangle" {
   var record = Record(0)
-  var first = after_the_turn(edit record), second = after_the_turn(edit record)
+  var first = after_the_turn(edit record), second = open(record)
   hand_in(edit first, wrong, edit record)
   hand_in(edit second, right, edit record)
   run(edit second, edit record)
   expect second.stars() == 2
+}
+
+test "an order that's handed in isn't undone by a move in another tab" {
+  var record = Record(0)
+  var first = after_the_turn(edit record), second = open(record)
+  hand_in(edit first, right, edit record)
+  second.play(:move(0, 1), edit record)
+  var reloaded = open(record)
+  run(edit reloaded, edit record)
+  expect reloaded.stars() == 3
+}
+
+test "a tab whose go has ended elsewhere leaves the next go alone" {
+  var record = Record(0)
+  var first = after_the_turn(edit record)
+  open(record).give_up(edit record)
+  _ = after_the_turn(edit record)
+  practice = copy record
+  if each(false, true) {
+    first.give_up(edit record)
+  } else {
+    hand_in(edit first, right, edit record)
+    run(edit first, edit record)
+  }
+
+  expect record == practice and first.stars() is none
 }
