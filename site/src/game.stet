@@ -3,7 +3,7 @@ import router
 import storage
 import widgets/dialog
 import ./rules/goes { Go, Record }
-import ./rules/packing { Deal, pack }
+import ./rules/packing { Deal }
 import ./rules/round { Command }
 import ./rules/scores { Scores }
 import ./rules/travelers { Traveler }
@@ -12,9 +12,9 @@ import ./saves
 live saved_scores = storage.slot("scores", Scores {})
 pub live scores = @saved_scores.value
 
-pub var deal = linked_deal(@scores.next_in_line())
-var go = open(@deal)
+var go = open_address(@scores.next_in_line())
 
+pub live deal = @go.deal
 pub live traveler = @deal.traveler
 pub live round = @go.playback.round
 pub live is_paused = @go.playback.is_paused
@@ -33,12 +33,32 @@ fn linked_seed() -> u32? {
   u32.of(try digits.to_int())
 }
 
-fn linked_deal(next_in_line: Traveler) -> Deal {
-  chosen = linked_traveler() else next_in_line
-  Deal { traveler: chosen, seed: linked_seed() else return saves.new_deal(chosen) }
+fn linked_deal() -> Deal? { Deal { traveler: try linked_traveler(), seed: try linked_seed() } }
+
+fn open(chosen: Deal) -> Go { Go(chosen, saves.load(chosen)) }
+
+fn resume(chosen: Deal?) -> Go? {
+  found = open(try chosen)
+  if found.playback.round.phase.is_in_progress() { found } else { none }
 }
 
-fn open(chosen: Deal) -> Go { Go(pack(chosen.traveler, chosen.seed), saves.load(chosen)) }
+fn open_address(next_in_line: Traveler) -> Go {
+  if linked_deal() is some(linked) { return open(linked) }
+  if resume(Deal.from_name(router.query("playing") else "")) is some(own) { return own }
+  is_plain = linked_traveler() is none and linked_seed() is none
+  if is_plain and resume(saves.last_played()) is some(last) { return last }
+
+  chosen = linked_traveler() else next_in_line
+  seed = linked_seed() else return open(saves.new_deal(chosen))
+  open(Deal { traveler: chosen, seed })
+}
+
+// A reload has to return to this tab's round, even if another tab's was played since.
+task name_round_in_address {
+  run while @round.phase.is_in_progress()
+
+  if linked_deal() is none { router.replace(router.with_current_query("./?playing={@deal.name()}")) }
+}
 
 // Brings a traveler to the gate in a new outfit.
 pub action call_up(next: Traveler) {
@@ -57,11 +77,10 @@ pub action call_up(next: Traveler) {
     with_record((edit record) => @go.give_up(edit record))
   }
 
-  @deal = saves.new_deal(next)
-  @go = open(@deal)
+  @go = open(saves.new_deal(next))
 
-  // Otherwise a reload would go back to the outfit in a friend's link.
-  if router.query("outfit") is not none { router.replace("./") }
+  // Otherwise a reload would go back to the outfit that the address names.
+  if router.query("outfit") is not none or router.query("playing") is not none { router.replace("./") }
 }
 
 // Every step starts from the newest record, since a tab that was frozen hears nothing of the

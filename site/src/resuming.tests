@@ -1,7 +1,7 @@
-import test_tabs { css, wait }
+import test_tabs { BrowserTab, css, wait }
 import ./helpers {
-  arrange, hand_in, heading, labels, milos_mistake, milos_order, open_milo, rack, read_pass,
-  wait_for, wait_for_replay, watch_the_turn,
+  arrange, hand_in, heading, labels, milos_mistake, milos_order, open_game, open_milo, rack,
+  read_pass, wait_for, wait_for_replay, watch_the_turn,
 }
 
 with test_tabs
@@ -104,4 +104,60 @@ test "a saved round that can't be read starts again as practice, and the stars a
   tab.reload()
   hand_in(tab, milos_order)
   expect read_pass(tab) == ["Practice", "0"] and tab.is_visible("Milo, 4 layers, 1 of 3 stars")
+}
+
+// Moves the top row down a place, and gives the list.
+fn move_a_row(tab: BrowserTab) -> List<Text> {
+  before = rack(tab)
+  tab.press_in(css(".rack li:first-child button"), "space")
+  tab.press("down")
+  tab.press("space")
+  expect rack(tab)[1] == before[0]
+  rack(tab)
+}
+
+test "the plain address returns to the round played last, though a link was opened since" {
+  set_time_limit(120s)
+  tab = open_game("/")
+  tab.click("Turn around")
+  expect tab.is_focused("Pause")
+  wait_for(tab, "What comes off first?")
+  moved = move_a_row(tab)
+  tab.reload()
+  expect rack(tab) == moved
+  tab.visit("/?traveler=edna&outfit=7")
+  expect heading(tab) == "Edna is wearing the whole suitcase."
+  tab.visit("/")
+  expect rack(tab) == moved
+
+  tab.click("New outfit")
+  tab.click("Give up")
+  expect tab.address() == "/"
+  tab.reload()
+  expect heading(tab) == "Milo is wearing the whole suitcase." and not tab.is_visible("Practice")
+}
+
+test "a reload returns to its own tab's round, though another tab's was played since" {
+  set_time_limit(120s)
+  tab = open_game(each("/", "/?traveler=priya", "/?outfit=5"))
+  watch_the_turn(tab)
+  moved = move_a_row(tab)
+  edna = open_game("/?traveler=edna&outfit=7")
+  edna.click("Turn around")
+  edna.close()
+  tab.reload()
+  expect rack(tab) == moved
+  tab.visit("/")
+  expect heading(tab) == "Glimpse 1 of 7"
+}
+
+test "once a round from the plain address has boarded, a reload brings the next in line" {
+  set_time_limit(120s)
+  tab = open_milo()
+  watch_the_turn(tab)
+  tab.visit("/")
+  hand_in(tab, milos_order)
+  expect read_pass(tab) == ["★★★", "0"]
+  tab.reload()
+  expect heading(tab) == "Priya is wearing the whole suitcase." and not tab.is_visible("Practice")
 }

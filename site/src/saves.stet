@@ -5,7 +5,9 @@ import ./rules/goes { Record }
 import ./rules/packing { Deal }
 import ./rules/travelers { Traveler }
 
-fn key(deal: Deal) -> Text { "outfit/{deal.traveler.name}-{deal.seed}" }
+const last_played_key = "last-played"
+
+fn key(deal: Deal) -> Text { "outfit/{deal.name()}" }
 
 // An outfit that's dealt as new is never practice.
 pub fn new_deal(traveler: Traveler) -> Deal {
@@ -21,5 +23,10 @@ pub fn load(deal: Deal) -> Record {
   json.try_decode<Record>(text) else Record(1)
 }
 
+pub fn last_played() -> Deal? { Deal.from_name(try Storage.get(:local, last_played_key)) }
+
 // If the browser can't save, the go carries on from what this tab knows.
-pub fn save(deal: Deal, record: Record) { _ = Storage.set(:local, key(deal), json.encode(record)) }
+pub fn save(deal: Deal, record: Record) {
+  _ = Storage.set(:local, key(deal), json.encode(record))
+  _ = Storage.set(:local, last_played_key, deal.name())
+}

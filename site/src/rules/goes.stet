@@ -2,7 +2,7 @@
 import json { Json }
 import ./bookmarks { Bookmark }
 import ./judge { first_tangle, is_consistent }
-import ./packing { Puzzle }
+import ./packing { Deal, pack }
 import ./playback { Playback }
 import ./round { Command, Round }
 
@@ -15,6 +15,7 @@ pub fn Record.new(goes_ended: Size) -> Record { Record { goes_ended, tangles: 0 
 // `number` is how many goes had ended when this one began, so tabs with the same number are playing
 // the same go. Once one of them has ended it, the others play on as practice.
 pub type Go {
+  pub readonly deal: Deal,
   pub readonly playback: Playback,
   pub readonly tangles: Size = 0,
   pub readonly is_practice: Bool = false,
@@ -22,8 +23,8 @@ pub type Go {
 }
   claim @number == 0 or @is_practice
 
-pub fn Go.new(puzzle: Puzzle, record: Record) -> Go {
-  var go = Go { playback: Playback(Round(puzzle)) }
+pub fn Go.new(deal: Deal, record: Record) -> Go {
+  var go = Go { deal, playback: Playback(Round(pack(deal.traveler, deal.seed))) }
   go.catch_up(record)
   go
 }

@@ -1,10 +1,9 @@
 import ./garments { Garment }
-import ./packing { pack }
 
 const right = [Garment.blouse, :pajamas, :vest, :raincoat]
 const wrong = [Garment.blouse, :pajamas, :raincoat, :vest]
 
-fn open(record: Record) -> Go { Go(pack(:milo, 1), record) }
+fn open(record: Record) -> Go { Go(Deal { traveler: :milo, seed: 1 }, record) }
 
 // Runs the clock until the round waits for the player.
 fn run(edit go: Go, edit record: Record) {

@@ -13,6 +13,13 @@ const tries_per_glimpse = 6
 // What a link names.
 pub data Deal { traveler: Traveler, seed: u32 }
 
+pub fn Deal.name(self) -> Text { "{@traveler.name}-{@seed}" }
+
+pub fn Deal.from_name(name: Str) -> Deal? {
+  (traveler, digits) = name.cut('-')
+  Deal { traveler: try Traveler.from_name(traveler), seed: try u32.of(try (try digits).to_int()) }
+}
+
 // `rack` is the order in which the garments are first listed.
 pub type Puzzle { pub readonly outfit: Outfit, pub readonly rack: List<Garment> }
   claim is_permutation(@rack, @outfit.hidden)
