@@ -78,3 +78,108 @@ test "a tab whose go has ended elsewhere leaves the next go alone" {
 
   expect record == practice and first.stars() is none
 }
+
+type Tab = Int where 0 <= it <= 2
+type Frames = Int where 1 <= it <= 40
+
+type Step =
+  | reload
+  | hear_other_tabs
+  | turn_around
+  | watch(Frames)
+  | watch_to_the_end
+  | got_it
+  | pause
+  | move
+  | hand_in(is_right: Bool)
+  | give_up
+
+// What the player knows of their first go, with no regard to how it's kept.
+data Memory {
+  has_begun: Bool = false,
+  has_ended: Bool = false,
+  wrong_orders: Int = 0,
+  finished_glimpses: Int = 0,
+  frames_shown: List<Int> = [0, 0, 0],
+}
+
+fn watch_a_frame(edit go: Go, edit record: Record, edit memory: Memory) {
+  go.catch_up(record)
+  before = copy go.playback.round
+  go.tick(250ms, edit record)
+  if before.phase == :showing and not memory.has_ended {
+    expect before.seen.size > memory.finished_glimpses
+    memory.frames_shown[before.seen.size - 1] += 1
+    if go.playback.round.phase != :showing { memory.finished_glimpses += 1 }
+  }
+
+  if before.phase != :boarded and go.playback.round.phase == :boarded {
+    expect go.stars() == if memory.has_ended { none } else { some(max(1, 3 - memory.wrong_orders)) }
+    memory.has_ended = true
+  }
+}
+
+fn take_step(step: Step, edit go: Go, edit record: Record, edit memory: Memory) {
+  phase = go.playback.round.phase
+  match step {
+    :reload => go = open(record)
+    :hear_other_tabs => go.catch_up(record)
+    :turn_around => {
+      go.play(:start_turn, edit record)
+      memory.has_begun = true
+    }
+    :watch(frames) => for _ in 0..frames { watch_a_frame(edit go, edit record, edit memory) }
+    :watch_to_the_end => {
+      if go.playback.is_paused { go.toggle_pause() }
+      while go.playback.needs_frames() { watch_a_frame(edit go, edit record, edit memory) }
+    }
+    :got_it => {
+      go.play(:carry_on, edit record)
+      if phase == :showing and go.playback.round.phase == :turning { memory.finished_glimpses += 1 }
+    }
+    :pause => go.toggle_pause()
+    :move => go.play(:move(0, 3), edit record)
+    :hand_in(is_right) => if phase is :arranging | :replay {
+      hand_in(edit go, if is_right { right } else { wrong }, edit record)
+      if not is_right { memory.wrong_orders += 1 }
+    }
+    :give_up => if phase.is_in_progress() {
+      go.give_up(edit record)
+      go = open(record)
+      memory.has_ended = true
+    }
+  }
+}
+
+test "however three tabs are played and reloaded, the first go is kept, fair and counted once" (
+  steps: List<(Tab, Step)>,
+  head_start: Bool,
+  may_give_up: Bool,
+) {
+  var record = Record(0), memory = Memory {}
+  var tabs = List.filled(3, open(record))
+  opening: List<(Tab, Step)> = if head_start {
+    [(0, :turn_around), (0, :watch_to_the_end)]
+  } else {
+    []
+  }
+
+  ending: List<(Tab, Step)> = [
+    (0, :reload), (0, :turn_around), (0, :watch_to_the_end), (0, :hand_in(true)),
+    (0, :watch_to_the_end),
+  ]
+  for (tab, step) in opening + steps + ending {
+    if step == :give_up and not may_give_up { continue }
+    take_step(step, edit tabs[tab], edit record, edit memory)
+    reopened = open(record)
+    expect reopened.is_practice == memory.has_ended
+    if memory.has_ended { continue }
+    expect reopened.playback.round.phase.is_in_progress() == memory.has_begun
+    expect reopened.tangles == memory.wrong_orders
+    if tabs.any(go => not go.playback.round.phase.is_watching()) {
+      expect memory.frames_shown.all(frames => frames * 250 >= 800)
+    }
+  }
+
+  expect memory.has_ended
+}
