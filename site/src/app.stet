@@ -14,6 +14,9 @@ import ./views/watching { Introduction, Watching }
 // No command gets past the clock's rules.
 claim never uses Round.apply except [Playback.play, Playback.tick]
 
+// A round starts partway through only from its saved record.
+claim never uses Round.resume except [Go.catch_up]
+
 // A round is given up only if the player agrees.
 claim before Go.give_up(_, _) { dialog.confirm returned true }
 

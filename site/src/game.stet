@@ -33,7 +33,9 @@ fn linked_seed() -> u32? {
   u32.of(try digits.to_int())
 }
 
-fn linked_deal() -> Deal? { Deal { traveler: try linked_traveler(), seed: try linked_seed() } }
+fn linked_deal() -> Deal? {
+  Deal { traveler: try linked_traveler(), seed: try linked_seed() }
+}
 
 fn open(chosen: Deal) -> Go { Go(chosen, saves.load(chosen)) }
 
@@ -57,7 +59,9 @@ fn open_address(next_in_line: Traveler) -> Go {
 task name_round_in_address {
   run while @round.phase.is_in_progress()
 
-  if linked_deal() is none { router.replace(router.with_current_query("./?playing={@deal.name()}")) }
+  if linked_deal() is none {
+    router.replace(router.with_current_query("./?playing={@deal.name()}"))
+  }
 }
 
 // Brings a traveler to the gate in a new outfit.
@@ -80,7 +84,9 @@ pub action call_up(next: Traveler) {
   @go = open(saves.new_deal(next))
 
   // Otherwise a reload would go back to the outfit that the address names.
-  if router.query("outfit") is not none or router.query("playing") is not none { router.replace("./") }
+  if router.query("outfit") is not none or router.query("playing") is not none {
+    router.replace("./")
+  }
 }
 
 // Every step starts from the newest record, since a tab that was frozen hears nothing of the

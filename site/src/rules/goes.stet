@@ -24,10 +24,17 @@ pub type Go {
   claim @number == 0 or @is_practice
 
 pub fn Go.new(deal: Deal, record: Record) -> Go {
+  claim result.deal == deal and result.stars() is none
+  claim if record.goes_ended > 0 { result.is_practice }
+  claim if record == Record(0) { not result.is_practice and result.tangles == 0 }
+  claim if not result.is_practice { result.tangles == record.tangles }
+
   var go = Go { deal, playback: Playback(Round(pack(deal.traveler, deal.seed))) }
   go.catch_up(record)
   go
 }
+
+fn Go.has_boarded(self) -> Bool { @playback.round.phase == :boarded }
 
 // The stars that have been earned.
 pub fn Go.stars(self) -> Int? {
@@ -40,14 +47,17 @@ pub fn Go.stars(self) -> Int? {
     }
   }
 
-  if @playback.round.phase != :boarded or @is_practice { return none }
+  if not @has_boarded() or @is_practice { return none }
   max(1, 3 - @tangles)
 }
 
 // Takes in what other tabs have done. In the turn it follows them, so that no glimpse is shown a
 // second time. After that, each tab has its own list.
 pub fn Go.catch_up(edit self, record: Record) {
-  if @playback.round.phase == :boarded { return }
+  claim if not old @playback.round.phase.is_watching() { identical(@playback, old @playback) }
+  claim @has_boarded() == old @has_boarded()
+
+  if @has_boarded() { return }
   if @playback.round.phase == :ready { return @join(record) }
   if record.goes_ended > @number { @is_practice = true }
   if record.goes_ended != @number { return }
@@ -74,9 +84,37 @@ fn Go.join(edit self, record: Record) {
 
 pub fn Go.toggle_pause(edit self) { @playback.toggle_pause() }
 
+// No tangle is forgotten, no go that has ended comes back, and a saved round stays saved.
+spec fn keeps(before: Record, after: Record) -> Bool {
+  before.goes_ended <= after.goes_ended
+    and if before.goes_ended == after.goes_ended { before.tangles <= after.tangles }
+    and if before.bookmark is not none { after.bookmark is not none }
+}
+
+// The round is in progress, and no tab has ended it.
+spec fn is_under_way(go: Go, record: Record) -> Bool {
+  go.playback.round.phase.is_in_progress() and record.goes_ended == go.number
+}
+
 pub fn Go.play(edit self, command: Command, edit record: Record) {
+  claim keeps(old record, record) and @has_boarded() == old @has_boarded()
+
+  // Each wrong order that's handed in is one tangle more, for every tab, and nothing else is.
+  spec was = old @playback.round
+  spec is_wrong =
+    was.phase == :arranging and command == :undress and not is_consistent(was.answer, was.seen)
+  claim if is_under_way(old self, old record) {
+    is_under_way(self, record)
+      and @is_practice == old @is_practice
+      and @tangles == max(old @tangles, old record.tangles) + if is_wrong { 1 } else { 0 }
+      and if is_wrong { record.tangles == @tangles }
+  }
+
+  // A command is meant for what was on the screen, so it's dropped if another tab has moved on.
+  round = copy @playback.round
   @catch_up(record)
-  (round, before) = (copy @playback.round, @playback.bookmark())
+  if @playback.round != round { return }
+  before = @playback.bookmark()
   @playback.play(command)
 
   // An order that's handed in stands, so its tangle is counted now, before a reload can dodge it.
@@ -86,13 +124,34 @@ pub fn Go.play(edit self, command: Command, edit record: Record) {
 }
 
 pub fn Go.tick(edit self, gap: Duration, edit record: Record) {
+  claim if @has_boarded() == old @has_boarded() {
+    keeps(old record, record)
+  } else {
+    record.goes_ended > @number
+  }
+
+  claim if is_under_way(old self, old record) {
+    (is_under_way(self, record) or @has_boarded())
+      and @is_practice == old @is_practice
+      and @tangles == max(old @tangles, old record.tangles)
+  }
+
+  // Stars go to just one boarding, of the first go, and count the tangles of every tab.
+  claim if @stars() is not none and not old @has_boarded() {
+    old record.goes_ended == 0 and record.goes_ended > 0 and @tangles >= old record.tangles
+  }
+
   @catch_up(record)
   before = @playback.bookmark()
   @playback.tick(gap)
   if @playback.bookmark() != before { @note(edit record) }
 }
 
+// If another tab has ended this go already, the one after it is left alone.
 pub fn Go.give_up(self, edit record: Record) {
+  claim record.goes_ended > @number
+  claim if old record.goes_ended > @number { identical(record, old record) }
+
   if record.goes_ended <= @number { record = Record(@number + 1) }
 }
 

@@ -55,6 +55,12 @@ pub fn Playback.bookmark(self) -> Bookmark? {
 
 // A turn comes back paused, so that no glimpse runs out while the player is finding their place.
 pub fn Playback.resume(outfit: Outfit, bookmark: Bookmark) -> Playback? {
+  claim if result is some(back) {
+    Round.resume(outfit, bookmark) == back.round
+      and back.is_paused == back.round.phase.is_watching()
+      and back.wait_to_skip == 800ms
+  }
+
   round = try Round.resume(outfit, bookmark)
   :turn(_, shown_ms) = bookmark.progress else return Playback(round)
   if shown_ms >= (try duration(round)).ms() { return none }

@@ -23,7 +23,8 @@ pub fn Phase.is_in_progress(self) -> Bool { self is not :ready | :boarded }
 
 pub fn Phase.is_stuck(self) -> Bool { self is :tangled | :rewinding | :replay }
 
-// `wrong_order` is what the list opens with: the order that was dealt, or the last one that tangled.
+// `wrong_order` is what the list opens with: the order that was dealt, or the last one that
+// tangled.
 pub type Round {
   pub readonly outfit: Outfit,
   pub readonly answer: List<Garment>,
@@ -229,6 +230,8 @@ pub fn Round.bookmark(self, shown_ms: Size) -> Bookmark? {
 
 // The round at a bookmark, or none if no round of this outfit could be there.
 pub fn Round.resume(outfit: Outfit, bookmark: Bookmark) -> Round? {
+  claim if result is some(round) { round.outfit == outfit and round.phase.is_in_progress() }
+
   (answer, wrong_order, glimpses) = (bookmark.answer, bookmark.wrong_order, outfit.glimpses)
   if not outfit.is_listed_by(answer) or not outfit.is_listed_by(wrong_order) { return none }
   if first_tangle(wrong_order, glimpses) is none { return none }
@@ -236,8 +239,11 @@ pub fn Round.resume(outfit: Outfit, bookmark: Bookmark) -> Round? {
   at_list = Round { outfit, answer, wrong_order, phase: :arranging, seen: glimpses }
   tangle = first_tangle(answer, glimpses)
   match bookmark.progress {
-    :turn(finished, _) if finished < glimpses.size =>
-      Round { ..at_list, phase: :showing, seen: glimpses[..finished + 1] }
+    :turn(finished, _) if finished < glimpses.size => Round {
+      ..at_list,
+      phase: :showing,
+      seen: glimpses[..finished + 1],
+    }
     :list => at_list
     :handed_in(removed) if removed < answer.size and removed <= (tangle?.step else removed) => {
       var round = at_list
@@ -246,6 +252,23 @@ pub fn Round.resume(outfit: Outfit, bookmark: Bookmark) -> Round? {
     }
     :replay => Round { ..at_list, phase: :replay, removed: try tangle?.step }
     else => none
+  }
+}
+
+// Every round in progress comes back as it was, except that a movement of the camera is cut.
+pub proof fn comes_back(round: Round, shown_ms: Size) {
+  claim if round.bookmark(shown_ms) is some(bookmark) {
+    Round.resume(round.outfit, bookmark) is some(back)
+      and back.answer == round.answer
+      and back.wrong_order == round.wrong_order
+      and back.removed == round.removed
+      and match round.phase {
+        :turning if round.seen.size < round.outfit.glimpses.size =>
+          back.phase == :showing and back.seen.size == round.seen.size + 1
+        :turning => back.phase == :arranging
+        :rewinding => back.phase == :tangled
+        else => back.phase == round.phase and back.seen == round.seen
+      }
   }
 }
 
