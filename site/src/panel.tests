@@ -1,6 +1,9 @@
 // On a small screen the panel has to be scrolled, and these see that nothing gets lost in it.
 import test_tabs { BrowserTab, becomes_true, css, wait }
-import ./helpers { arrange, expect_readable, open_game, open_milo, rack, wait_for, watch_the_turn }
+import ./helpers {
+  arrange, expect_readable, fill, open_game, open_milo, rack, wait_for, watch_the_turn,
+}
+import ./rules/garments { Garment }
 import ./rules/packing { pack }
 
 with test_tabs
@@ -83,4 +86,19 @@ test "every screen opens at its heading, and keeps the focus in sight" {
   tour(tab)
   tab.click("Milo, 4 layers, 0 of 3 stars")
   tour(tab)
+}
+
+fn row(garment: Garment) -> Text { ".rack > li:has([fill='{fill(garment)}'])" }
+
+test "the shawl is in sight once it's been tapped into a place near the end" {
+  set_time_limit(120s)
+  tab = open_game("/?traveler=edna&outfit=7")
+  tab.resize(360, 640)
+  watch_the_turn(tab)
+  tab.tap("Move Leopard shawl")
+  tab.scroll_by(css(".rack"), 0.0, 1000.0)
+  tab.tap(css(".rack > li:last-child"))
+  wait(1s)
+  expect rack(tab)[9..].has("Leopard shawl")
+  expect_readable(tab, row(:shawl))
 }
