@@ -102,3 +102,55 @@ test "the shawl is in sight once it's been tapped into a place near the end" {
   expect rack(tab)[9..].has("Leopard shawl")
   expect_readable(tab, row(:shawl))
 }
+
+type Means = taps | clicks | keys | drag
+
+fn nth_row(at: Int) -> Text { css(".rack > li:nth-child({at + 1})") }
+
+// Takes the row at one end of Edna's list to the other end, or near it.
+fn place(tab: BrowserTab, means: Means, from: Int, to: Int) {
+  (handle, way) = (css(".rack > li:nth-child({from + 1}) button"), F64(to - from).clamp(-1.0, 1.0))
+  tab.scroll_by(css(".sheet"), 0.0, -1000.0 * way)
+  match means {
+    :taps | :clicks => {
+      if means == :taps { tab.tap(handle) } else { tab.click(handle) }
+      tab.scroll_by(css(".sheet"), 0.0, 1000.0 * way)
+      if means == :taps { tab.tap(nth_row(to)) } else { tab.click(nth_row(to)) }
+    }
+    :keys => {
+      tab.press_in(handle, "space")
+      for _ in 0..(to - from).abs() {
+        tab.press(if from < to { "down" } else { "up" })
+      }
+
+      tab.press("space")
+    }
+    :drag => {
+      tab.point_at(nth_row(from), 100.0, 20.0)
+      tab.pointer_down()
+      tab.point_at(css(".sheet"), 100.0, 100.0)
+      edge = if from < to { tab.bounding_box(css(".sheet")).height - 2.0 } else { 2.0 }
+      tab.point_at(css(".sheet"), 100.0, edge)
+      wait(500ms)
+      tab.pointer_up()
+    }
+  }
+}
+
+test "a row that's just been placed is in sight, however it got there" {
+  set_time_limit(180s)
+  (width, height) = each((360, 640), (568, 320))
+  means = each(Means.all)
+  tab = open_game("/?traveler=edna&outfit=7")
+  tab.resize(width, height)
+  watch_the_turn(tab)
+  tab.set_frame_rate(30)
+  for (from, to) in [(0, 10), (10, 0), (1, 9), (9, 1)] {
+    label = rack(tab)[from]
+    garment = Garment.all.first_where(it => it.label == label) else panic("{label} isn't a garment")
+    place(tab, means, from, to)
+    wait(1s)
+    expect rack(tab)[from] != label
+    expect_readable(tab, row(garment))
+  }
+}
