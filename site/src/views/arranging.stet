@@ -1,4 +1,5 @@
 // The panel while the player sorts the garments, and while they come off.
+import browser
 import icons { Icon }
 import extra/sortable
 import ../art/flat { Swatch }
@@ -13,11 +14,25 @@ pub view Arranging() {
     @lists,
     garment => garment,
     garment => garment.label,
-    on.move: game.play(:move(value.from.index, value.to.index)),
+    on.move: place(value.from.index, value.to.index),
   )
 
   // Until a held row is dropped, the order on the screen isn't the one that would be judged.
   live is_mid_move = @rack.planned is some(move) and move.from != move.to
+
+  // Once the list is drawn, extra/sortable slides the row in from its old place and gives it the
+  // focus, which scrolls back to there. So the right scroll is found before that, and put back after.
+  action place(from: Size, to: Size) {
+    restart if running
+
+    game.play(:move(from, to))
+    await next_draw()
+    sheet = document.element("div.sheet")
+    sheet.query_selector_all(".rack > li")[to].scroll_into_view(block: :nearest)
+    in_sight = sheet.scroll_top
+    await next_draw()
+    sheet.scroll_top = in_sight
+  }
 
   <div class="sheet">
     <h2 tabindex="-1" autofocus>"What comes off first?"</h2>
