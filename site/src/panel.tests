@@ -1,7 +1,8 @@
 // On a small screen the panel has to be scrolled, and these see that nothing gets lost in it.
 import test_tabs { BrowserTab, becomes_true, css, wait }
 import ./helpers {
-  arrange, expect_readable, fill, open_game, open_milo, rack, wait_for, watch_the_turn,
+  arrange, expect_readable, fill, hand_in, is_within, open_game, open_milo, rack, wait_for,
+  watch_the_turn,
 }
 import ./rules/garments { Garment }
 import ./rules/packing { pack }
@@ -153,4 +154,28 @@ test "a row that's just been placed is in sight, however it got there" {
     expect rack(tab)[from] != label
     expect_readable(tab, row(garment))
   }
+}
+
+fn expect_listed_in_sight(tab: BrowserTab, garment: Garment) {
+  expect_readable(tab, row(garment))
+  expect is_within(tab.bounding_box(css(row(garment))), tab.bounding_box(css(".rack")))
+}
+
+test "the blouse's row is in sight when Edna tangles on it at step 6" {
+  set_time_limit(120s)
+  order = [
+    Garment.pajamas, :pullover, :turtleneck, :scarf, :blazer, :blouse, :parka, :camisole, :shawl,
+    :vest, :sweater,
+  ]
+  tab = open_game("/?traveler=edna&outfit=7")
+  tab.resize(360, 640)
+  watch_the_turn(tab)
+  hand_in(tab, order)
+  for step in 0..5 {
+    expect becomes_true(2s, () => tab.is_visible("{step} of 11 off"))
+    expect_listed_in_sight(tab, order[step])
+  }
+
+  wait_for(tab, "Tangled at step 6!")
+  expect_listed_in_sight(tab, :blouse)
 }
