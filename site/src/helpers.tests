@@ -2,6 +2,16 @@
 import test_tabs { BoundingBox, BrowserTab, becomes_true, css, open_tab }
 import ./rules/garments { Garment }
 
+// Phones both ways up, larger screens, and windows that are just past a breakpoint in style.css.
+pub const chosen_windows = [
+  (320, 568), (375, 553), (360, 640), (320, 705), (320, 801), (390, 800), (545, 560), (768, 1024),
+  (568, 320), (640, 360), (844, 390), (993, 513), (993, 577), (1280, 800), (1920, 1080),
+]
+
+// A window can be any shape, and zooming in makes it smaller, so these are tried in every pair.
+const sides = [200, 256, 320, 400, 480, 560, 625, 705, 835, 1100]
+pub const windows = chosen_windows.list() + sides.flat_map(wide => sides.map(tall => (wide, tall)))
+
 // Milo wears a blouse, a pajama top, a vest and a raincoat, and only that order works.
 pub const milos_link = "/?traveler=milo&outfit=1"
 pub const milos_order = [Garment.blouse, :pajamas, :vest, :raincoat]

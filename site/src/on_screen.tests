@@ -1,7 +1,7 @@
 // The judge trusts that each glimpse was really visible, so these look at the page's layout.
 import test_tabs { BoundingBox, BrowserTab, becomes_true, css }
 import ./helpers {
-  arrange, cloths, expect_readable, fill, is_within, labels, open_game, wait_for, watch_the_turn,
+  arrange, cloths, expect_readable, fill, is_within, labels, open_game, wait_for, watch_the_turn, windows,
 }
 import ./rules/garments { Garment }
 import ./rules/glimpses { Glimpse }
@@ -9,16 +9,6 @@ import ./rules/packing { pack }
 import ./rules/travelers { Traveler }
 
 with test_tabs
-
-// Phones both ways up, larger screens, and windows that are just past a breakpoint in style.css.
-const chosen_windows = [
-  (320, 568), (375, 553), (360, 640), (320, 705), (320, 801), (390, 800), (545, 560), (768, 1024),
-  (568, 320), (640, 360), (844, 390), (993, 513), (993, 577), (1280, 800), (1920, 1080),
-]
-
-// A window can be any shape, and zooming in makes it smaller, so these are tried in every pair.
-const sides = [200, 256, 320, 400, 480, 560, 625, 705, 835, 1100]
-const windows = chosen_windows.list() + sides.flat_map(wide => sides.map(tall => (wide, tall)))
 
 fn expect_close_up_in_sight(tab: BrowserTab, width: Int, height: Int) {
   window = BoundingBox { x: 0.0, y: 0.0, width: F64(width), height: F64(height) }

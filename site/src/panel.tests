@@ -1,8 +1,8 @@
 // On a small screen the panel has to be scrolled, and these see that nothing gets lost in it.
 import test_tabs { BrowserTab, becomes_true, css, wait }
 import ./helpers {
-  arrange, expect_readable, fill, hand_in, is_within, open_game, open_milo, rack, wait_for,
-  watch_the_turn,
+  arrange, chosen_windows, expect_readable, fill, hand_in, is_within, open_game, open_milo, rack,
+  wait_for, watch_the_turn,
 }
 import ./rules/garments { Garment }
 import ./rules/packing { pack }
@@ -178,4 +178,30 @@ test "the blouse's row is in sight when Edna tangles on it at step 6" {
 
   wait_for(tab, "Tangled at step 6!")
   expect_listed_in_sight(tab, :blouse)
+}
+
+// This tangles as late as Edna can, so the checklist has as far to go as it ever does.
+test "the heading and the row being pulled stay in sight at every step, and in any window" {
+  set_time_limit(180s)
+  (width, height) = each((320, 552), (568, 320), (1366, 650))
+  hidden = pack(:edna, 7).outfit.hidden
+  order = hidden[..9].list() + [Garment.sweater, :vest]
+  tab = open_game("/?traveler=edna&outfit=7")
+  tab.resize(width, height)
+  watch_the_turn(tab)
+  hand_in(tab, order)
+  for step in 0..9 {
+    expect becomes_true(2s, () => tab.is_visible("{step} of 11 off"))
+    if step == 7 { tab.reload() }
+    expect_readable(tab, "h2")
+    expect_listed_in_sight(tab, order[step])
+  }
+
+  wait_for(tab, "Tangled at step 10!")
+  for (wide, tall) in [(width, height)].list() + chosen_windows {
+    tab.resize(wide, tall)
+    expect_readable(tab, "h2")
+    expect_readable(tab, ".lead")
+    expect_listed_in_sight(tab, :sweater)
+  }
 }
