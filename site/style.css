@@ -121,6 +121,9 @@ h1 span { color: white; font-weight: 400; white-space: nowrap }
 .rack > .knotted { border-color: var(--primary); background: #ff3b2f26 }
 .rack > .pulling { border-color: #d9a400; background: #ffd22e40 }
 
+/* The checklist scrolls by itself, so following a row doesn't take the heading out of sight. */
+.checklist { flex: initial; overflow-y: auto; scroll-padding-block: 0.25rem 1.5rem }
+
 .pass { flex: none; overflow: hidden; border: 2px solid var(--sign); border-radius: 0.75rem; background: #ffd22e22 }
 .pass p { display: flex; align-items: center; justify-content: space-between; padding: 0.2rem 0.9rem; background: var(--sign); color: white; font-weight: 700 }
 .pass .stars { font-size: 1.6rem }

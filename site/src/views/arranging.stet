@@ -75,10 +75,19 @@ pub view Undressing() {
 
 // The player's order, with how far the traveler has got.
 pub view Checklist() {
-  <ol class="rack">
+  task follow_the_pulling {
+    restart on game.round.removed
+
+    loop {
+      Window.scroll_into_view("step-{game.round.removed}")
+      await Window.wait_for(["resize"])
+    }
+  }
+
+  <ol class="rack checklist">
     for step, garment in game.round.answer key garment {
       status = status_of(step, garment)
-      <li class={status.name}>
+      <li id="step-{step}" class={status.name}>
         match status {
           :off => <Icon name={icons.check}/>
           :knotted => <Icon name={icons.x}/>
