@@ -1,5 +1,6 @@
 // Steps that the page tests share.
 import test_tabs { BoundingBox, BrowserTab, becomes_true, css, open_tab }
+import ./art/shape { Point }
 import ./rules/garments { Garment }
 
 // Phones both ways up, larger screens, and windows that are just past a breakpoint in style.css.
@@ -100,3 +101,14 @@ pub fn expect_readable(tab: BrowserTab, part: Str) {
   expect is_within(tab.bounding_box(css(part)), in_sight)
   expect not tab.overflows_horizontally(css(part))
 }
+
+// How far a point is from the nearest part of the line between two others.
+pub fn distance_to_line(point: Point, from: Point, to: Point) -> F64 {
+  (across, down) = (to.x - from.x, to.y - from.y)
+  (x, y) = (point.x - from.x, point.y - from.y)
+  along = ((x * across + y * down) / (across * across + down * down)).clamp(0.0, 1.0)
+  (x - along * across).hypot(y - along * down)
+}
+
+// A pin reaches 7.2 from its middle and a line 3, and this leaves a gap between them.
+pub const pin_clearance = 14.0

@@ -1,7 +1,9 @@
 // The judge trusts that each glimpse was really visible, so these look at the page's layout.
 import test_tabs { BoundingBox, BrowserTab, becomes_true, css }
+import ./art/shape { Point }
 import ./helpers {
-  arrange, cloths, expect_readable, fill, is_within, labels, open_game, wait_for, watch_the_turn, windows,
+  arrange, cloths, distance_to_line, expect_readable, fill, is_within, labels, open_game,
+  pin_clearance, wait_for, watch_the_turn, windows,
 }
 import ./rules/garments { Garment }
 import ./rules/glimpses { Glimpse }
@@ -70,6 +72,35 @@ test "every garment of every glimpse is named, uncovered and inside the window" 
     expect tab.texts(css(".caption")) == ["At the {glimpse.spot.label}: the {names}."]
     expect_labeled(tab, glimpse, glimpse.layers)
   }
+}
+
+fn read_point(text: Str) -> Point {
+  numbers = text.split(' ').list().map(it => it.to_float() else panic("{it} isn't a number"))
+  Point { x: numbers[0], y: numbers[1] }
+}
+
+fn expect_pins_clear(tab: BrowserTab) {
+  count = tab.count(css(".label"))
+  lines = List.filled_by(count, row => {
+    path = tab.attribute(css(":nth-child({row + 1} of .label) > :first-child"), "d") else ""
+    path.replace("M", "").split('L').list().map(read_point)
+  })
+
+  for row, own in lines {
+    for other, line in lines {
+      expect other == row or distance_to_line(own[0], line[0], line[1]) >= pin_clearance
+    }
+  }
+}
+
+test "all four pins can be seen whole in Edna's glimpse of the back of her collar" {
+  set_time_limit(120s)
+  tab = open_game("/?traveler=edna&outfit=7")
+  tab.resize(360, 640)
+  tab.click("Turn around")
+  wait_for(tab, "Glimpse 4 of 7")
+  expect tab.count(css(".pin")) == 4
+  expect_pins_clear(tab)
 }
 
 test "a long sentence about a glimpse can be read to its end in any window" {
