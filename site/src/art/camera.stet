@@ -40,7 +40,7 @@ pub fn shot(round: Round, progress: F64) -> Shot {
   }
 }
 
-fn close_on(subject: Spot?, layers: Size) -> Shot? {
+pub fn close_on(subject: Spot?, layers: Size) -> Shot? {
   spot = try subject
   center = Point { x: 0.0, y: if spot.edge == :gap { 0.0 } else { 22.0 } }
   target = Shape { layers, angle: spot.angle }.place(spot).locate(center)

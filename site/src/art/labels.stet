@@ -10,6 +10,24 @@ import ./shape { Placement, Point }
 const left_edge = 52.0
 const spacing = 92.0
 
+// A line from a pin on a garment to the edge of its label.
+data Leader { pin: Point, end: Point }
+
+// The line for one of the labels, which are listed from the top down.
+fn leader(
+  glimpse: Glimpse,
+  depth: Size,
+  row: Size,
+  rows: Size,
+  patch: Placement,
+  camera: Placement,
+) -> Leader {
+  Leader {
+    pin: camera.locate(patch.locate(band(glimpse, depth).pin)),
+    end: Point { x: left_edge, y: spotlight.y + spacing * (F64(row) - F64(rows - 1) / 2.0) },
+  }
+}
+
 // In a replay, only the two garments of the `tangle` are named, and the edge between them glows.
 pub view Labels(glimpse: Glimpse, tangle: Tangle?, patch: Placement, camera: Placement) {
   live named = tangle.map(it => [it.outer, it.inner].list()) else glimpse.layers
@@ -18,7 +36,7 @@ pub view Labels(glimpse: Glimpse, tangle: Tangle?, patch: Placement, camera: Pla
     for row, garment in @named key garment {
       depth = glimpse.layers.find(garment) else continue
       part = band(glimpse, depth)
-      y = spotlight.y + spacing * (F64(row) - F64(@named.size - 1) / 2.0)
+      line = leader(glimpse, depth, row, @named.size, patch, camera)
       if tangle?.outer == garment {
         <g class="glow" transform="{camera.transform()} {patch.transform()}">
           <path d={part.rim} stroke-width="8"/>
@@ -26,9 +44,9 @@ pub view Labels(glimpse: Glimpse, tangle: Tangle?, patch: Placement, camera: Pla
           <path d={part.rim} stroke="#ff3b2f" stroke-width="3.5" stroke-dasharray="3 6"/>
         </g>
       }
-      <Label garment={garment} y={y} pin={camera.locate(patch.locate(part.pin))}/>
+      <Label garment={garment} y={line.end.y} pin={line.pin}/>
       if row > 0 {
-        <text class="over" x={left_edge + 120.0} y={y - 40.0}>"over"</text>
+        <text class="over" x={left_edge + 120.0} y={line.end.y - 40.0}>"over"</text>
       }
     }
   </g>
