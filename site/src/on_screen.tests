@@ -34,6 +34,7 @@ fn cloth_at(glimpse: Glimpse, garment: Garment) -> Text {
 // Pointing at a shape fails if anything else is drawn over it there.
 fn expect_labeled(tab: BrowserTab, glimpse: Glimpse, named: [Garment]) {
   expect labels(tab) == named.map(garment => "{garment.label}")
+  expect_pins_clear(tab)
   pins = tab.bounding_boxes(css(".pin"))
   for row, garment in named {
     expect cloths(tab, ":nth-child({row + 1} of .label)") == [garment]

@@ -1,5 +1,5 @@
 // Where the camera is, and which way the traveler faces, at each moment of a round.
-import ../rules/glimpses { Spot }
+import ../rules/glimpses { Edge, Spot }
 import ../rules/round { Round }
 import ./shape { Placement, Point, Shape }
 
@@ -40,9 +40,17 @@ pub fn shot(round: Round, progress: F64) -> Shot {
   }
 }
 
+// How far down a patch the camera aims. At the neck the pins are side by side, and have to be well
+// above the middle of the labels for each line to pass under the next pin.
+table aim(edge: Edge) -> F64 {
+  :gap                 => 0.0
+  :cuff or :hem        => 22.0
+  :neckline or :collar => 42.0
+}
+
 pub fn close_on(subject: Spot?, layers: Size) -> Shot? {
   spot = try subject
-  center = Point { x: 0.0, y: if spot.edge == :gap { 0.0 } else { 22.0 } }
+  center = Point { x: 0.0, y: aim(spot.edge) }
   target = Shape { layers, angle: spot.angle }.place(spot).locate(center)
   Shot { angle: spot.angle, closeness: 1.0, target }
 }

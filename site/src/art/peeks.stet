@@ -18,17 +18,18 @@ pub data Band { cloth: Text, rim: Text, pin: Point }
 pub fn band(glimpse: Glimpse, depth: Size) -> Band {
   beneath = F64(glimpse.layers.size - 1 - depth)
   match glimpse.spot.edge {
-    :cuff => cuff(F64(depth))
+    :cuff => cuff(F64(depth), if glimpse.spot == :left_cuff { 1.0 } else { -1.0 })
     :hem => hem(F64(depth))
     else => ring(glimpse.spot.edge, beneath)
   }
 }
 
-// At a cuff or a hem, the deeper a garment is, the further it sticks out.
-fn cuff(depth: F64) -> Band {
+// At a cuff or a hem, the deeper a garment is, the further it sticks out. An arm can be nearly level,
+// so its pins step down across it from the `upper` side, to keep out of each other's lines.
+fn cuff(depth: F64, upper: F64) -> Band {
   (wide, end) = (30.0 - 3.0 * depth, overhang * depth)
   rim = "M{-wide} {end}Q0 {end + min(depth, 1.0) * 6.0} {wide} {end}"
-  Band { cloth: "{rim}V-12H{-wide}z", rim, pin: Point { x: 9.0, y: end - 8.0 } }
+  Band { cloth: "{rim}V-12H{-wide}z", rim, pin: Point { x: upper * (12.0 - 8.0 * depth), y: end - 8.0 } }
 }
 
 fn hem(depth: F64) -> Band {
