@@ -205,3 +205,9 @@ test "the heading and the row being pulled stay in sight at every step, and in a
     expect_listed_in_sight(tab, :sweater)
   }
 }
+
+test "a newcomer with a small phone can read all three steps" {
+  tab = open_game("/?traveler=edna&outfit=7")
+  tab.resize(360, 640)
+  for step in 1..=3 { expect_readable(tab, ".steps li:nth-child({step})") }
+}
