@@ -1,8 +1,8 @@
 // On a small screen the panel has to be scrolled, and these see that nothing gets lost in it.
-import test_tabs { BrowserTab, becomes_true, css, wait }
+import test_tabs { BoundingBox, BrowserTab, becomes_true, css, wait }
 import ./helpers {
   arrange, chosen_windows, expect_readable, fill, hand_in, is_within, open_game, open_milo, rack,
-  wait_for, watch_the_turn,
+  wait_for, watch_the_turn, windows,
 }
 import ./rules/garments { Garment }
 import ./rules/packing { pack }
@@ -210,4 +210,26 @@ test "a newcomer with a small phone can read all three steps" {
   tab = open_game("/?traveler=edna&outfit=7")
   tab.resize(360, 640)
   for step in 1..=3 { expect_readable(tab, ".steps li:nth-child({step})") }
+}
+
+test "the whole introduction is in sight in any window, with the traveler beside it" {
+  set_time_limit(480s)
+
+  // Priya's is the longest name, and practice adds a line.
+  (traveler, is_practice) = each(("edna", false), ("priya", true))
+  tab = open_game("/?traveler={traveler}&outfit=7")
+  if is_practice {
+    tab.store(:local, "outfit/{traveler}-7", `{"goes_ended":1,"tangles":0}`)
+  }
+
+  expect tab.is_visible("Practice") == is_practice
+  for (width, height) in windows {
+    tab.resize(width, height)
+    window = BoundingBox { x: 0.0, y: 0.0, width: F64(width), height: F64(height) }
+    expect is_within(tab.bounding_box(css(".panel")), window)
+    expect_readable(tab, "h2")
+    expect_readable(tab, ".steps")
+    stage = tab.bounding_box(css("#stage"))
+    expect min(stage.width, stage.height) >= min(window.width, window.height) / 4.0
+  }
 }
