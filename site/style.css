@@ -187,13 +187,12 @@ h1 span { color: white; font-weight: 400; white-space: nowrap }
   .sheet { gap: 0.45rem }
   .panel h2 { font-size: 1.2rem }
   .panel :is(.lead, .caption) { font-size: 1rem }
-  .panel .steps { gap: 0.5rem; margin: 0; font-size: 0.85rem; line-height: 1.3 }
   .panel .evidence { gap: 0; padding: 0.5rem 0.8rem; --swatch: 2rem }
-  .steps strong { display: inline; margin-right: 0.4rem }
 }
 
 @media (max-width: 52rem) and (orientation: portrait) {
   main { grid-template: auto min(92vw, 44dvh) minmax(0, 1fr) / minmax(0, 1fr); height: 100dvh }
+  main.introducing { grid-template-rows: auto minmax(0, min(92vw, 44dvh)) minmax(min-content, 1fr) }
   main.arranging { grid-template-rows: auto 34vw minmax(0, 1fr) }
   main > header { flex-direction: column; gap: 0.3rem; padding: 0.5rem 0.3rem 0.3rem }
 }
@@ -211,6 +210,28 @@ h1 span { color: white; font-weight: 400; white-space: nowrap }
 
 @media (max-height: 44rem) and (orientation: portrait) {
   .under-way .queue { display: none }
+}
+
+/* All three steps of the introduction are in sight in any window, and the stage makes room. */
+@media (max-width: 62rem), (max-height: 44rem) {
+  .panel .steps { gap: 0.5rem; margin: 0; font-size: 0.85rem; line-height: 1.3 }
+  .steps strong { display: inline; margin-right: 0.4rem }
+  .steps li { padding-left: 2.1rem }
+  .steps li::before { width: 1.6rem; line-height: 1.6rem }
+}
+
+@media (max-height: 44rem) {
+  .introducing .panel .lead { font-size: 0.9rem; line-height: 1.3 }
+  .practice-note + .lead { display: none }
+}
+
+@media (max-height: 28rem) and (orientation: landscape) {
+  h1 { font-size: clamp(1rem, 2.5vw, 1.2rem) }
+  main.introducing { grid-template-columns: minmax(0, 1fr) 26rem }
+  .introducing .sheet { gap: 0.25rem; padding-block: 0.5rem 0 }
+  .introducing .panel :is(.lead, .steps) { gap: 0.25rem; font-size: 0.8rem; line-height: 1.25 }
+  .introducing .panel > footer { padding-bottom: 0.5rem }
+  .introducing .panel > footer button { min-height: 2.4rem }
 }
 
 @media (max-width: 39rem) and (orientation: landscape) {

@@ -23,6 +23,7 @@ claim before Go.give_up(_, _) { dialog.confirm returned true }
 view Page() {
   <main
     class.under-way={game.round.phase.is_in_progress()}
+    class.introducing={game.round.phase == :ready}
     class.arranging={game.round.phase == :arranging}
   >
     <Fabrics/>
