@@ -233,3 +233,29 @@ test "the whole introduction is in sight in any window, with the traveler beside
     expect min(stage.width, stage.height) >= min(window.width, window.height) / 4.0
   }
 }
+
+// A screen whose `last` part is out of sight says so, until it's been scrolled to its end.
+fn expect_sign_of_more(tab: BrowserTab, last: Str) {
+  for (width, height) in chosen_windows {
+    tab.resize(width, height)
+    tab.scroll_by(css(".sheet"), 0.0, -1000.0)
+    if not tab.bounding_box(css(last)).overlaps(tab.bounding_box(css(".sheet"))) {
+      expect tab.is_visible("More below")
+      expect_readable(tab, ".more")
+      expect not tab.bounding_box(css(".more")).overlaps(tab.bounding_box(css(".more-cover")))
+    }
+
+    tab.scroll_by(css(".sheet"), 0.0, 1000.0)
+    expect is_within(tab.bounding_box(css(".more")), tab.bounding_box(css(".more-cover")))
+  }
+}
+
+test "the list and the pass, which can be too long to fit, make it plain that there's more" {
+  set_time_limit(240s)
+  tab = open_game("/?traveler=edna&outfit=7")
+  watch_the_turn(tab)
+  expect_sign_of_more(tab, ".end-mark:last-of-type")
+  hand_in(tab, pack(:edna, 7).outfit.hidden)
+  wait_for(tab, "Cleared to board!")
+  expect_sign_of_more(tab, ".challenge")
+}
