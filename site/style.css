@@ -46,6 +46,7 @@ h1 span { color: white; font-weight: 400; white-space: nowrap }
   border-radius: 1rem;
   background: var(--paper);
   --inset: 1.25rem;
+  --gap: 0.6rem;
 }
 
 /* Each screen has its own sheet to scroll, which stops short of its buttons. */
@@ -53,13 +54,33 @@ h1 span { color: white; font-weight: 400; white-space: nowrap }
   display: flex;
   flex: 1;
   flex-direction: column;
-  gap: 0.6rem;
+  gap: var(--gap);
   padding: var(--inset) var(--inset) 0.5rem;
   overflow-y: auto;
   scroll-padding-block: 0.5rem;
   border-radius: 1rem;
   outline-offset: -2px;
 }
+
+.sheet:has(.more) { scroll-padding-bottom: 2rem }
+.more, .more-cover { flex: none; align-self: end; width: 6.5rem; pointer-events: none }
+
+.more {
+  position: sticky;
+  bottom: -0.25rem;
+  display: flex;
+  align-items: center;
+  justify-content: center;
+  height: 1.25rem;
+  border-radius: 1rem;
+  background: var(--amber);
+  color: var(--sign);
+  font-size: 0.75rem;
+  font-weight: 700;
+}
+
+.more-cover { z-index: 1; height: 1.5rem; margin-top: calc(-1.375rem - var(--gap)); background: var(--paper) }
+.end-mark + .more { margin-top: calc(-1.25rem - var(--gap)) } /* There's room beside "Innermost". */
 
 .panel :is(h2, h3, p, ol, ul, dl) { margin: 0 }
 .panel h2 { font-size: 1.5rem; font-weight: 800; line-height: 1.15 }
@@ -183,8 +204,7 @@ h1 span { color: white; font-weight: 400; white-space: nowrap }
   h1 { font-size: 1.2rem }
   .queue button { padding: 0.2rem 0.4rem 0.2rem 0.2rem; font-size: 0.7rem }
   .queue .portrait { width: 2rem; height: 2rem }
-  .panel { --inset: 0.9rem }
-  .sheet { gap: 0.45rem }
+  .panel { --inset: 0.9rem; --gap: 0.45rem }
   .panel h2 { font-size: 1.2rem }
   .panel :is(.lead, .caption) { font-size: 1rem }
   .panel .evidence { gap: 0; padding: 0.5rem 0.8rem; --swatch: 2rem }
@@ -193,6 +213,7 @@ h1 span { color: white; font-weight: 400; white-space: nowrap }
 @media (max-width: 52rem) and (orientation: portrait) {
   main { grid-template: auto min(92vw, 44dvh) minmax(0, 1fr) / minmax(0, 1fr); height: 100dvh }
   main.introducing { grid-template-rows: auto minmax(0, min(92vw, 44dvh)) minmax(min-content, 1fr) }
+  main:has(.pass) { grid-template-rows: auto min(92vw, 44dvh, 100dvh - 25rem) minmax(0, 1fr) }
   main.arranging { grid-template-rows: auto 34vw minmax(0, 1fr) }
   main > header { flex-direction: column; gap: 0.3rem; padding: 0.5rem 0.3rem 0.3rem }
 }

@@ -5,6 +5,7 @@ import extra/sortable
 import ../art/flat { Swatch }
 import ../game
 import ../rules/garments { Garment }
+import ./more { More }
 
 pub view Arranging() {
   // The list always starts out wrong, so a stray click that handed it in would cost a star.
@@ -46,6 +47,7 @@ pub view Arranging() {
       view row(garment) { <Swatch garment={garment}/> }
     </sortable.Column>
     <p class="end-mark"><b>"Innermost"</b></p>
+    <More/>
   </div>
   <footer>
     <button on.click={game.call_up(game.traveler)}>"New outfit"</button>

@@ -3,6 +3,7 @@ import ../art/flat { Swatch }
 import ../game
 import ../rules/counting { count_all_orders, count_good_orders }
 import ./challenge { Challenge }
+import ./more { More }
 
 pub view Boarding() {
   live outfit = game.round.outfit
@@ -24,6 +25,7 @@ pub view Boarding() {
       </ol>
     }
     <Challenge/>
+    <More/>
   </div>
   <footer>
     <button on.click={game.call_up(game.traveler)}>"New outfit"</button>
