@@ -24,12 +24,16 @@ pub fn band(glimpse: Glimpse, depth: Size) -> Band {
   }
 }
 
-// At a cuff or a hem, the deeper a garment is, the further it sticks out. An arm can be nearly level,
-// so its pins step down across it from the `upper` side, to keep out of each other's lines.
+// At a cuff or a hem, the deeper a garment is, the further it sticks out. An arm can be nearly
+// level, so its pins step down across it from the `upper` side, to keep out of each other's lines.
 fn cuff(depth: F64, upper: F64) -> Band {
   (wide, end) = (30.0 - 3.0 * depth, overhang * depth)
   rim = "M{-wide} {end}Q0 {end + min(depth, 1.0) * 6.0} {wide} {end}"
-  Band { cloth: "{rim}V-12H{-wide}z", rim, pin: Point { x: upper * (12.0 - 8.0 * depth), y: end - 8.0 } }
+  Band {
+    cloth: "{rim}V-12H{-wide}z",
+    rim,
+    pin: Point { x: upper * (12.0 - 8.0 * depth), y: end - 8.0 },
+  }
 }
 
 fn hem(depth: F64) -> Band {

@@ -107,7 +107,7 @@ pub fn Go.play(edit self, command: Command, edit record: Record) {
     is_under_way(self, record)
       and @is_practice == old @is_practice
       and @tangles == max(old @tangles, old record.tangles) + if is_wrong { 1 } else { 0 }
-      and if is_wrong { record.tangles == @tangles }
+      and if is_wrong { record.tangles == @tangles } else { record.tangles <= @tangles }
   }
 
   // A command is meant for what was on the screen, so it's dropped if another tab has moved on.
@@ -134,6 +134,7 @@ pub fn Go.tick(edit self, gap: Duration, edit record: Record) {
     (is_under_way(self, record) or @has_boarded())
       and @is_practice == old @is_practice
       and @tangles == max(old @tangles, old record.tangles)
+      and record.tangles <= @tangles
   }
 
   // Stars go to just one boarding, of the first go, and count the tangles of every tab.

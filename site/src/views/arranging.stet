@@ -22,7 +22,8 @@ pub view Arranging() {
   live is_mid_move = @rack.planned is some(move) and move.from != move.to
 
   // Once the list is drawn, extra/sortable slides the row in from its old place and gives it the
-  // focus, which scrolls back to there. So the right scroll is found before that, and put back after.
+  // focus, which scrolls back to there. So the right scroll is found before that, and put back
+  // after.
   action place(from: Size, to: Size) {
     restart if running
 
