@@ -1,13 +1,20 @@
 // A tab's go at an outfit, and the record that it shares with every other go at that outfit.
 import json { Json }
 import ./bookmarks { Bookmark }
+import ./clues { Clue, Clues, pool }
 import ./judge { first_tangle, is_consistent }
 import ./packing { Deal, pack }
 import ./playback { Playback }
 import ./round { Command, Round }
 
 // `goes_ended` counts those that were boarded or given up, and the rest is about the go after them.
-pub data Record { goes_ended: Size, tangles: Size, bookmark: Bookmark? = none }
+pub data Record {
+  goes_ended: Size,
+  tangles: Size,
+  bookmark: Bookmark? = none,
+  clues: Clues = Clues {},
+}
+
 pub Record is Json { is_saved = true }
 
 pub fn Record.new(goes_ended: Size) -> Record { Record { goes_ended, tangles: 0 } }
@@ -18,6 +25,7 @@ pub type Go {
   pub readonly deal: Deal,
   pub readonly playback: Playback,
   pub readonly tangles: Size = 0,
+  pub readonly clues: Clues = Clues {},
   pub readonly is_practice: Bool = false,
   number: Size = 0,
 }
@@ -63,6 +71,7 @@ pub fn Go.catch_up(edit self, record: Record) {
   if record.goes_ended != @number { return }
 
   @tangles = max(@tangles, record.tangles)
+  if record.clues != @clues { @clues = @pooled(record.clues, @clues) }
   (some(mine), some(saved)) = (@playback.bookmark(), record.bookmark) else return
   if mine.is_behind(saved) and Playback.resume(@playback.round.outfit, saved) is some(on) {
     @playback = on
@@ -74,7 +83,10 @@ fn Go.join(edit self, record: Record) {
   (@number, @tangles) = (record.goes_ended, record.tangles)
   if record.bookmark is some(saved) {
     match Playback.resume(@playback.round.outfit, saved) {
-      some(resumed) => @playback = resumed
+      some(resumed) => {
+        @clues = @pooled(record.clues, Clues {})
+        @playback = resumed
+      }
       none => (@number, @tangles) = (record.goes_ended + 1, 0)
     }
   }
@@ -82,7 +94,40 @@ fn Go.join(edit self, record: Record) {
   @is_practice = @number > 0
 }
 
+fn Go.pooled(self, saved: Clues, own: Clues) -> Clues {
+  pool(saved, own, @playback.round.outfit.glimpses, @deal.traveler.photos)
+}
+
+// Catches up, and puts in the record any clue that it lacks, as when another tab's save crossed
+// with this one's. The bookmark is left alone, since a tab that's paused has an older time in its
+// own.
+pub fn Go.share(edit self, edit record: Record) {
+  @catch_up(record)
+  if record.goes_ended == @number and record.bookmark is not none { record.clues = @clues }
+}
+
 pub fn Go.toggle_pause(edit self) { @playback.toggle_pause() }
+
+pub fn Go.photos_left(self) -> Size { @deal.traveler.photos - @clues.photos.size }
+
+// The photo that could be taken now.
+pub fn Go.photo_on_offer(self) -> Clue? {
+  round = @playback.round
+  if round.phase != :showing or @photos_left() == 0 { return none }
+  photo = Clue { number: round.seen.size, glimpse: try round.close_up() }
+  if @clues.photos.has(photo) { none } else { photo }
+}
+
+// A photo is of what was on the screen, so none is taken if another tab has moved on.
+pub fn Go.take_photo(edit self, edit record: Record) {
+  wanted = @photo_on_offer()
+  @catch_up(record)
+  photo = @photo_on_offer() else return
+  if wanted != photo { return }
+
+  @clues = @pooled(@clues, Clues { photos: [photo] })
+  @share(edit record)
+}
 
 // No tangle is forgotten, no go that has ended comes back, and a saved round stays saved.
 spec fn keeps(before: Record, after: Record) -> Bool {
@@ -168,5 +213,5 @@ fn Go.note(self, edit record: Record) {
     else => mine
   }
 
-  record = Record { goes_ended: @number, tangles: @tangles, bookmark }
+  record = Record { goes_ended: @number, tangles: @tangles, bookmark, clues: @clues }
 }
