@@ -91,6 +91,10 @@ h1 span { color: white; font-weight: 400; white-space: nowrap }
 .panel > footer p { width: 100%; font-size: 0.9rem }
 .panel > footer button { flex: 1; min-height: 2.9rem; font-size: 1rem; font-weight: 700; white-space: nowrap }
 
+.turn-heading { display: flex; align-items: center; justify-content: space-between; gap: 0.5rem }
+.photos-left { display: flex; align-items: center; gap: 0.3rem; font-size: 0.85rem; font-weight: 600; white-space: nowrap }
+.panel > .turn-buttons button { gap: 0.25rem; padding-inline: 0.4rem; font-size: 0.9rem }
+
 /* The list's buttons share a row whatever they say, so the list doesn't move under a held garment. */
 .arranging .panel > footer button { padding-inline: 0.5rem; font-size: 0.9rem; line-height: 1.1; white-space: normal }
 .arranging .panel > footer button:not(.primary) { flex: none }
@@ -207,6 +211,9 @@ h1 span { color: white; font-weight: 400; white-space: nowrap }
   .panel { --inset: 0.9rem; --gap: 0.45rem }
   .panel h2 { font-size: 1.2rem }
   .panel :is(.lead, .caption) { font-size: 1rem }
+  .pass dl { gap: 0.25rem; padding-inline: 0.6rem }
+  .pass dt { font-size: 0.65rem }
+  .pass dd { font-size: 0.95rem }
   .panel .evidence { gap: 0; padding: 0.5rem 0.8rem; --swatch: 2rem }
 }
 
@@ -221,6 +228,10 @@ h1 span { color: white; font-weight: 400; white-space: nowrap }
 @media (max-width: 34rem) {
   .queue button { grid-template-columns: auto; justify-items: center; padding: 0.25rem 0.5rem 0.1rem }
   .arranging .queue { display: none }
+}
+
+@media (max-width: 22rem) {
+  .turn-buttons svg { display: none }
 }
 
 /* Where the panel is short, the words about a close-up come before anything that can wait. */

@@ -21,10 +21,13 @@ pub live is_paused = @go.playback.is_paused
 pub live progress = @go.playback.progress()
 pub live can_skip = @go.playback.can_skip()
 pub live tangles = @go.tangles
+pub live clues = @go.clues
+pub live photos_left = @go.photos_left()
+pub live can_take_photo = @go.photo_on_offer() is not none
 pub live is_practice = @go.is_practice
 pub live stars = @go.stars()
 
-live other_tabs = storage.watch("outfit/", on.outside_change: @go.catch_up(saves.load(@deal)))
+live other_tabs = storage.watch("outfit/", on.outside_change: with_record((edit record) => @go.share(edit record)))
 
 fn linked_traveler() -> Traveler? { Traveler.from_name(try router.query("traveler")) }
 
@@ -99,6 +102,8 @@ fn with_record(step: fn(edit Record)) {
 }
 
 pub fn play(command: Command) { with_record((edit record) => @go.play(command, edit record)) }
+
+pub fn take_photo() { with_record((edit record) => @go.take_photo(edit record)) }
 
 pub fn toggle_pause() { @go.toggle_pause() }
 

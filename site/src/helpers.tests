@@ -20,6 +20,8 @@ pub const milos_order = [Garment.blouse, :pajamas, :vest, :raincoat]
 // This tangles at step 3, on what glimpse 3 showed.
 pub const milos_mistake = [Garment.blouse, :pajamas, :raincoat, :vest]
 
+pub const ednas_link = "/?traveler=edna&outfit=7"
+
 pub fn open_milo() -> BrowserTab { open_game(milos_link) }
 
 pub fn open_game(address: Str) -> BrowserTab {
@@ -38,6 +40,17 @@ pub fn labels(tab: BrowserTab) -> List<Text> { tab.texts(css(".label text")) }
 
 pub fn watch_the_turn(tab: BrowserTab) {
   tab.click("Turn around")
+  wait_for(tab, "What comes off first?")
+}
+
+// Plays the turn, and photographs the glimpses with these numbers.
+pub fn photograph(tab: BrowserTab, numbers: [Int]) {
+  tab.click("Turn around")
+  for number in numbers {
+    expect becomes_true(2m, () => heading(tab).starts_with("Glimpse {number} "))
+    tab.click("Take a photo")
+  }
+
   wait_for(tab, "What comes off first?")
 }
 
@@ -68,8 +81,10 @@ pub fn wait_for_replay(tab: BrowserTab) {
 // Waits for the boarding pass, and gives its stars and its tangles.
 pub fn read_pass(tab: BrowserTab) -> List<Text> {
   wait_for(tab, "Cleared to board!")
-  tab.texts(css(".pass p > *, .pass dl > :last-child dd"))
+  tab.texts(css(".pass p > *, .pass dl > :nth-child(4) dd"))
 }
+
+pub fn photos_on_pass(tab: BrowserTab) -> List<Text> { tab.texts(css(".pass dl > :last-child > *")) }
 
 pub fn board(tab: BrowserTab, order: [Garment]) {
   watch_the_turn(tab)

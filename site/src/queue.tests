@@ -37,7 +37,7 @@ test "a tangle saves no stars, a fourth wrong order still tangles, and boarding 
   arrange(tab, milos_order)
   tab.click("Undress in this order")
   wait_for(tab, "Cleared to board!")
-  expect tab.texts(css(".pass dd, .pass .stars")) == ["★☆☆", "Milo", "Lisbon", "4", "4"]
+  expect tab.texts(css(".pass dd, .pass .stars")) == ["★☆☆", "Milo", "Lisbon", "4", "4", "0"]
   tab.reload()
   expect tab.is_visible("Milo, 4 layers, 1 of 3 stars")
 }

@@ -23,7 +23,7 @@ test "the right order comes off a garment at a time, and earns a boarding pass" 
 
   wait_for(tab, "Cleared to board!")
   expect cloths(tab, ".figure").is_empty() and cloths(tab, ".suitcase").size == 4
-  expect tab.texts(css(".pass dd, .pass .stars")) == ["★★★", "Milo", "Lisbon", "4", "0"]
+  expect tab.texts(css(".pass dd, .pass .stars")) == ["★★★", "Milo", "Lisbon", "4", "0", "0"]
   expect tab.has_text(css(".desk"), "WAIVED")
   expect tab.is_visible("Of 24 possible orders, just 1 fit what you saw.")
   expect tab.is_visible("Yours is exactly how Milo wore them.")
@@ -110,7 +110,7 @@ test "after a tangle the order is kept for mending, and the pass has a star less
   arrange(tab, [:blouse, :pajamas, :vest, :raincoat])
   tab.click("Undress in this order")
   wait_for(tab, "Cleared to board!")
-  expect tab.texts(css(".pass dd, .pass .stars")) == ["★★☆", "Milo", "Lisbon", "4", "1"]
+  expect tab.texts(css(".pass dd, .pass .stars")) == ["★★☆", "Milo", "Lisbon", "4", "1", "0"]
 }
 
 test "an order that fits the glimpses is accepted, though it isn't the hidden one" {
@@ -123,7 +123,7 @@ test "an order that fits the glimpses is accepted, though it isn't the hidden on
   ])
   tab.click("Undress in this order")
   wait_for(tab, "Cleared to board!")
-  expect tab.texts(css(".pass dd, .pass .stars")) == ["★★★", "Edna", "Honolulu", "11", "0"]
+  expect tab.texts(css(".pass dd, .pass .stars")) == ["★★★", "Edna", "Honolulu", "11", "0", "0"]
   expect tab.is_visible("Of 39,916,800 possible orders, just 105 fit what you saw.")
   really_worn = tab.texts(css(".really-worn li"))
   expect really_worn.size == 11

@@ -46,6 +46,7 @@ view Pass() {
       <div><dt>"To"</dt><dd>{game.traveler.city}</dd></div>
       <div><dt>"Layers"</dt><dd>{game.round.removed}</dd></div>
       <div><dt>"Tangles"</dt><dd>{game.tangles}</dd></div>
+      <div><dt>"Photos"</dt><dd>{game.clues.photos.size}</dd></div>
     </dl>
   </div>
 }

@@ -20,10 +20,11 @@ pub view Introduction() {
     <ol class="steps">
       <li>
         <strong>"Watch"</strong>
-        "{@name} turns around once. You get {game.traveler.glimpses} glimpses of what lies over what."
+        "{@name} turns around once. You get {game.traveler.glimpses} glimpses of what lies over what, "
+        "and can take {game.traveler.photos.with_noun("photo", "photos")}."
       </li>
       <li>
-        <strong>"Arrange"</strong>"From memory, sort the garments from outermost to innermost."
+        <strong>"Arrange"</strong>"From memory and clues, sort the garments from outermost to innermost."
       </li>
       <li>
         <strong>"Undress"</strong>
@@ -44,15 +45,25 @@ pub view Watching() {
   live close_up = game.round.close_up()
 
   <div class="sheet">
-    <h2>
-      if @close_up is not none {
-        "Glimpse {@seen} of {@total}"
-      } else if game.is_paused {
-        "Paused"
-      } else {
-        "Turning…"
-      }
-    </h2>
+    <div class="turn-heading">
+      <h2>
+        if @close_up is not none {
+          "Glimpse {@seen} of {@total}"
+        } else if game.is_paused {
+          "Paused"
+        } else {
+          "Turning…"
+        }
+      </h2>
+      <p class="photos-left" role="status">
+        <Icon name={icons.camera}/>
+        if game.photos_left == 0 {
+          "No photos left"
+        } else {
+          "{game.photos_left.with_noun("photo", "photos")} left"
+        }
+      </p>
+    </div>
     <div class="meters" aria-hidden="true">
       for number in 1..=@total {
         is_current = number == @seen and @close_up is not none
@@ -64,8 +75,10 @@ pub view Watching() {
       if @close_up is some(glimpse) { {describe(glimpse)} }
     </p>
   </div>
-  <footer>
+  <footer class="turn-buttons">
     <p class="muted">"Pause for as long as you like, but there's no going back."</p>
+    // A button that was `disabled` would lose the focus between one glimpse and the next.
+    <button aria-disabled={not game.can_take_photo} on.click={game.take_photo()}>"Take a photo"</button>
     <button autofocus on.click={game.toggle_pause()}>
       if game.is_paused {
         <Icon name={icons.play}/>"Resume"
@@ -73,7 +86,6 @@ pub view Watching() {
         <Icon name={icons.pause}/>"Pause"
       }
     </button>
-    // A disabled button would lose the focus between one glimpse and the next.
     <button class="primary" aria-disabled={not game.can_skip} on.click={game.play(:carry_on)}>
       "Got it"<Icon name={icons.arrow_right}/>
     </button>
