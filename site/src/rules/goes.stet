@@ -75,6 +75,7 @@ pub fn Go.catch_up(edit self, record: Record) {
   (some(mine), some(saved)) = (@playback.bookmark(), record.bookmark) else return
   if mine.is_behind(saved) and Playback.resume(@playback.round.outfit, saved) is some(on) {
     @playback = on
+    @clues.learn_from(@playback.round)
   }
 }
 
@@ -86,6 +87,7 @@ fn Go.join(edit self, record: Record) {
       some(resumed) => {
         @clues = @pooled(record.clues, Clues {})
         @playback = resumed
+        @clues.learn_from(@playback.round)
       }
       none => (@number, @tangles) = (record.goes_ended + 1, 0)
     }
@@ -190,6 +192,7 @@ pub fn Go.tick(edit self, gap: Duration, edit record: Record) {
   @catch_up(record)
   before = @playback.bookmark()
   @playback.tick(gap)
+  @clues.learn_from(@playback.round)
   if @playback.bookmark() != before { @note(edit record) }
 }
 

@@ -1,4 +1,5 @@
 import ./garments { Garment }
+import ./glimpses { Glimpse }
 import ./travelers { Traveler }
 
 const right = [Garment.blouse, :pajamas, :vest, :raincoat]
@@ -169,6 +170,46 @@ test "a new go has all its photos, and a tab that plays on as practice keeps its
   first.take_photo(edit record)
   next.share(edit record)
   expect first.is_practice and photographed(first) == [1, 2] and photographed(next) == [3]
+}
+
+const vest_over_raincoat = Clue {
+  number: 3,
+  glimpse: Glimpse { spot: :seam, layers: [:vest, :raincoat] },
+}
+
+test "a replay is a clue in no tab until it's shown, and then once in each" {
+  var record = Record(0)
+  var first = after_the_turn(edit record), second = open(record)
+  hand_in(edit first, wrong, edit record)
+  hand_in(edit second, wrong, edit record)
+  while first.playback.needs_frames() {
+    expect first.clues == Clues {} and open(record).clues == Clues {}
+    first.tick(250ms, edit record)
+  }
+
+  expect open(record).clues == Clues { replays: [vest_over_raincoat] }
+  run(edit second, edit record)
+  expect first.clues == record.clues and second.clues == record.clues and second.tangles == 2
+}
+
+test "a saved clue that isn't true of the outfit is dropped" {
+  var record = Record(0)
+  _ = after_the_turn(edit record)
+  seam = vest_over_raincoat.glimpse
+  untrue = each(
+    Clue { number: 0, glimpse: seam },
+    Clue { number: 2, glimpse: seam },
+    Clue { number: 4, glimpse: seam },
+    Clue { number: 3, glimpse: Glimpse { ..seam, layers: [:raincoat, :vest] } },
+    Clue { number: 3, glimpse: Glimpse { ..seam, layers: [:blouse, :raincoat] } },
+    Clue { number: 3, glimpse: Glimpse { ..seam, layers: [] } },
+  )
+  record.clues = Clues {
+    photos: [untrue, vest_over_raincoat],
+    replays: [untrue, vest_over_raincoat],
+  }
+
+  expect open(record).clues == Clues { replays: [vest_over_raincoat] }
 }
 
 type Tab = Int where 0 <= it <= 2
