@@ -61,6 +61,8 @@
 }
 
 .label { fill: #fffaf0; pointer-events: none }
-.label text, .bubble text { fill: var(--ink); font-size: 18px; font-weight: 700 }
+.label text, .bubble text { fill: var(--ink); font-weight: 700 }
+.label text { text-anchor: start }
+.bubble text { font-size: 18px }
 .overlooked .label rect { stroke: #ff3b2f; stroke-width: 5 }
-.over { fill: white; font-size: 20px; font-style: italic }
+.over { fill: white; font-style: italic }

@@ -127,3 +127,15 @@ pub fn distance_to_line(point: Point, from: Point, to: Point) -> F64 {
 
 // A pin reaches 7.2 from its middle and a line 3, and this leaves a gap between them.
 pub const pin_clearance = 14.0
+
+// A `picture` is 600 units across its shorter side. A line of text is taller than its font's size,
+// which would show if a style had overridden that.
+pub fn expect_legible_labels(tab: BrowserTab, picture: Str) {
+  frame = tab.bounding_box(css(picture))
+  for text in [":nth-child(1 of .label) text", ":nth-child(1 of .over)"] {
+    size = tab.attribute(css(text), "font-size")?.to_float() else panic("{text} has no size")
+    expect size * min(frame.width, frame.height) / 600.0 >= 11.0
+  }
+
+  expect tab.bounding_boxes(css(".label tspan, .over")).all(line => line.height >= 12.0)
+}

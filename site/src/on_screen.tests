@@ -2,8 +2,8 @@
 import test_tabs { BoundingBox, BrowserTab, becomes_true, css }
 import ./art/shape { Point }
 import ./helpers {
-  arrange, cloths, distance_to_line, expect_readable, fill, is_within, labels, open_game,
-  pin_clearance, wait_for, watch_the_turn, windows,
+  arrange, cloths, distance_to_line, expect_legible_labels, expect_readable, fill, is_within,
+  labels, open_game, pin_clearance, wait_for, watch_the_turn, windows,
 }
 import ./rules/garments { Garment }
 import ./rules/glimpses { Glimpse }
@@ -19,6 +19,7 @@ fn expect_close_up_in_sight(tab: BrowserTab, width: Int, height: Int) {
   expect min(stage.width, stage.height) >= min(window.width, window.height) / 3.0
   expect tab.bounding_boxes(css(".label")).all(label => is_within(label, stage))
   expect is_within(tab.bounding_box(css(".panel")), window)
+  if (width, height) == (360, 640) { expect_legible_labels(tab, "#stage") }
 }
 
 // At a cuff the top garment shows as its sleeve, and at a hem as its body.
@@ -36,7 +37,10 @@ fn expect_labeled(tab: BrowserTab, glimpse: Glimpse, named: [Garment]) {
   expect labels(tab) == named.map(garment => "{garment.label}")
   expect_pins_clear(tab)
   pins = tab.bounding_boxes(css(".pin"))
+  (names, cards) =
+    (tab.bounding_boxes(css(".label text")), tab.bounding_boxes(css(".label > rect")))
   for row, garment in named {
+    expect is_within(names[row], cards[row])
     expect cloths(tab, ":nth-child({row + 1} of .label)") == [garment]
     cloth = cloth_at(glimpse, garment)
     (pin, box) = (pins[row], tab.bounding_box(cloth))

@@ -10,6 +10,9 @@ import ./shape { Placement, Point }
 const left_edge = 52.0
 const spacing = 92.0
 
+// This is over 11 pixels on a screen of 360 by 640.
+const text_size = 25
+
 // A line from a pin on a garment to the edge of its label.
 data Leader { pin: Point, end: Point }
 
@@ -46,7 +49,7 @@ pub view Labels(glimpse: Glimpse, tangle: Tangle?, patch: Placement, camera: Pla
       }
       <Label garment={garment} y={line.end.y} pin={line.pin}/>
       if row > 0 {
-        <text class="over" x={left_edge + 120.0} y={line.end.y - 40.0}>"over"</text>
+        <text class="over" x={left_edge + 120.0} y={line.end.y - 39.5} font-size={text_size}>"over"</text>
       }
     }
   </g>
@@ -60,13 +63,17 @@ pub view ReplayBadge() {
 view Label(garment: Garment, y: F64, pin: Point) {
   live leader = "M{pin.x} {pin.y}L{left_edge} {y}"
 
+  (pattern, noun) = garment.label.cut(' ')
   <g class="label">
     <path d={@leader} stroke-width="6"/>
     <path d={@leader} stroke="white"/>
     <circle class="pin" cx={pin.x} cy={pin.y} r="6"/>
-    <rect x={left_edge} y={y - 28.0} width="240" height="56" rx="14"/>
-    <g transform="translate({left_edge + 30.0} {y}) scale(0.58)"><Flat garment={garment}/></g>
-    <text x={left_edge + 144.0} y={y + 6.0}>{garment.label}</text>
+    <rect x={left_edge} y={y - 32.0} width="240" height="64" rx="14"/>
+    <g transform="translate({left_edge + 36.0} {y}) scale(0.68)"><Flat garment={garment}/></g>
+    // A name takes two lines, so that it can be large enough to read on a phone.
+    <text x={left_edge + 74.0} y={y - 5.0} font-size={text_size}>
+      "{pattern} "<tspan x={left_edge + 74.0} dy="26">{noun else ""}</tspan>
+    </text>
   </g>
 }
 
