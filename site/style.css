@@ -167,6 +167,7 @@ h1 span { color: white; font-weight: 400; white-space: nowrap }
 
 .evidence { display: grid; gap: 0.25rem; padding: 0.9rem 1rem; border: 2px solid var(--primary); border-radius: 0.75rem; --swatch: 3.5rem }
 .evidence h3 { font-size: 0.95rem; color: var(--primary-text) }
+.evidence h3 span { white-space: nowrap }
 .evidence em { padding-left: calc(var(--swatch) + 0.6rem) }
 
 .challenge { display: flex; align-items: center; gap: 0.75rem }

@@ -172,6 +172,9 @@ test "a replay points at its two garments, and lights up the edge between them" 
     expect_close_up_in_sight(tab, width, height)
     expect_labeled(tab, glimpse, [outer, inner])
     expect_glow_on_the_edge_of(tab, glimpse, outer)
+
+    // "Glimpse" and its number are on one line.
+    expect tab.bounding_box(css(".evidence span", text: "glimpse {number},")).height < 25.0
   }
 }
 
