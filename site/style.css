@@ -62,25 +62,21 @@ h1 span { color: white; font-weight: 400; white-space: nowrap }
   outline-offset: -2px;
 }
 
-.sheet:has(.more) { scroll-padding-bottom: 2rem }
-.more, .more-cover { flex: none; align-self: end; width: 6.5rem; pointer-events: none }
+.sheet-end { flex: none; margin-top: calc(-1 * var(--gap)) }
 
-.more {
-  position: sticky;
-  bottom: -0.25rem;
+/* The strip is there even when it's empty, so the list doesn't move under a held garment. */
+.more { display: flex; flex: none; justify-content: end; height: 1.1rem; margin: 0.15rem var(--inset) -0.15rem }
+
+.more span {
   display: flex;
   align-items: center;
-  justify-content: center;
-  height: 1.25rem;
+  padding-inline: 0.6rem 0.4rem;
   border-radius: 1rem;
   background: var(--amber);
   color: var(--sign);
   font-size: 0.75rem;
   font-weight: 700;
 }
-
-.more-cover { z-index: 1; height: 1.5rem; margin-top: calc(-1.375rem - var(--gap)); background: var(--paper) }
-.end-mark + .more { margin-top: calc(-1.25rem - var(--gap)) } /* There's room beside "Innermost". */
 
 .panel :is(h2, h3, p, ol, ul, dl) { margin: 0 }
 .panel h2 { font-size: 1.5rem; font-weight: 800; line-height: 1.15 }
@@ -221,7 +217,7 @@ h1 span { color: white; font-weight: 400; white-space: nowrap }
 @media (max-width: 52rem) and (orientation: portrait) {
   main { grid-template: auto min(92vw, 44dvh) minmax(0, 1fr) / minmax(0, 1fr); height: 100dvh }
   main.introducing { grid-template-rows: auto minmax(0, min(92vw, 44dvh)) minmax(min-content, 1fr) }
-  main:has(.pass) { grid-template-rows: auto min(92vw, 44dvh, 100dvh - 25rem) minmax(0, 1fr) }
+  main:has(.pass) { grid-template-rows: auto min(92vw, 44dvh, 100dvh - 26.5rem) minmax(0, 1fr) }
   main.arranging { grid-template-rows: auto 34vw minmax(0, 1fr) }
   main > header { flex-direction: column; gap: 0.3rem; padding: 0.5rem 0.3rem 0.3rem }
 }
@@ -233,6 +229,8 @@ h1 span { color: white; font-weight: 400; white-space: nowrap }
 
 @media (max-width: 22rem) {
   .turn-buttons svg { display: none }
+  .pass dt { font-size: 0.6rem }
+  .pass dd { font-size: 0.85rem }
 }
 
 /* Where the panel is short, the words about a close-up come before anything that can wait. */

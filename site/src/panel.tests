@@ -234,19 +234,22 @@ test "the whole introduction is in sight in any window, with the traveler beside
   }
 }
 
-// A screen whose `last` part is out of sight says so, until it's been scrolled to its end.
+// A screen whose `last` part is out of sight says so, until it's been scrolled to its end. The sign
+// is clear of the sheet and the buttons, so it can hide no words.
 fn expect_sign_of_more(tab: BrowserTab, last: Str) {
   for (width, height) in chosen_windows {
     tab.resize(width, height)
     tab.scroll_by(css(".sheet"), 0.0, -1000.0)
-    if not tab.bounding_box(css(last)).overlaps(tab.bounding_box(css(".sheet"))) {
-      expect tab.is_visible("More below")
-      expect_readable(tab, ".more")
-      expect not tab.bounding_box(css(".more")).overlaps(tab.bounding_box(css(".more-cover")))
+    sheet = tab.bounding_box(css(".sheet"))
+    if not tab.bounding_box(css(last)).overlaps(sheet) {
+      expect becomes_true(1s, () => tab.is_visible("More below"))
+      sign = tab.bounding_box(css(".more span"))
+      expect is_within(sign, tab.bounding_box(css(".panel"))) and not sign.overlaps(sheet)
+      expect tab.bounding_boxes(css("footer button")).all(button => not sign.overlaps(button))
     }
 
     tab.scroll_by(css(".sheet"), 0.0, 1000.0)
-    expect is_within(tab.bounding_box(css(".more")), tab.bounding_box(css(".more-cover")))
+    expect becomes_true(1s, () => not tab.is_visible("More below"))
   }
 }
 
@@ -257,5 +260,7 @@ test "the list and the pass, which can be too long to fit, make it plain that th
   expect_sign_of_more(tab, ".end-mark:last-of-type")
   hand_in(tab, pack(:edna, 7).outfit.hidden)
   wait_for(tab, "Cleared to board!")
+  tab.resize(360, 640)
+  expect is_within(tab.bounding_box(css(".pass + p")), tab.bounding_box(css(".sheet")))
   expect_sign_of_more(tab, ".challenge")
 }

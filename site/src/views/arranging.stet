@@ -5,7 +5,7 @@ import extra/sortable
 import ../art/flat { Swatch }
 import ../game
 import ../rules/garments { Garment }
-import ./more { More }
+import ./more { LongSheet }
 
 pub view Arranging() {
   // The list always starts out wrong, so a stray click that handed it in would cost a star.
@@ -36,7 +36,7 @@ pub view Arranging() {
     sheet.scroll_top = in_sight
   }
 
-  <div class="sheet">
+  <LongSheet>
     <h2 tabindex="-1" autofocus>"What comes off first?"</h2>
     <p class="end-mark"><b>"Outermost"</b>"Drag, or tap a handle and then a place"</p>
     <sortable.Column
@@ -48,8 +48,7 @@ pub view Arranging() {
       view row(garment) { <Swatch garment={garment}/> }
     </sortable.Column>
     <p class="end-mark"><b>"Innermost"</b></p>
-    <More/>
-  </div>
+  </LongSheet>
   <footer>
     <button on.click={game.call_up(game.traveler)}>"New outfit"</button>
     <button class="primary" disabled={@is_mid_move or @is_untouched} on.click={game.play(:undress)}>

@@ -3,14 +3,14 @@ import ../art/flat { Swatch }
 import ../game
 import ../rules/counting { count_all_orders, count_good_orders }
 import ./challenge { Challenge }
-import ./more { More }
+import ./more { LongSheet }
 
 pub view Boarding() {
   live outfit = game.round.outfit
   live good_orders = count_good_orders(@outfit.hidden, game.round.seen)
   live all_orders = count_all_orders(@outfit.hidden.size)
 
-  <div class="sheet">
+  <LongSheet>
     <h2 tabindex="-1" autofocus>"Cleared to board!"</h2>
     <Pass/>
     <p>
@@ -25,8 +25,7 @@ pub view Boarding() {
       </ol>
     }
     <Challenge/>
-    <More/>
-  </div>
+  </LongSheet>
   <footer>
     <button on.click={game.call_up(game.traveler)}>"New outfit"</button>
     if game.traveler.next() is some(next) {
