@@ -37,7 +37,7 @@ main > header {
 h1 { margin: 0; color: var(--amber); font-size: 1.6rem; font-weight: 800; line-height: 1.1 }
 h1 span { color: white; font-weight: 400; white-space: nowrap }
 
-#stage { width: 100%; height: 100%; border-radius: 1rem; user-select: none }
+#stage { grid-area: 2 / 1; width: 100%; height: 100%; border-radius: 1rem; user-select: none }
 
 .panel {
   display: flex;
@@ -166,6 +166,40 @@ h1 span { color: white; font-weight: 400; white-space: nowrap }
 .evidence h3 span { white-space: nowrap }
 .evidence em { padding-left: calc(var(--swatch) + 0.6rem) }
 
+.no-clues {
+  grid-area: 2 / 1;
+  place-self: end center;
+  margin: 0.3rem;
+  padding: 0.1rem 0.7rem;
+  border-radius: 0.8rem;
+  background: var(--paper);
+  font-size: 0.8rem;
+  text-align: center;
+}
+
+main:has(.clues) { grid-template-columns: minmax(0, 1fr) 15rem 24rem }
+
+.clues {
+  display: flex;
+  flex-direction: column;
+  min-height: 0;
+  padding-bottom: 0.5rem;
+  border-radius: 1rem;
+  background: var(--paper);
+  --inset: 0.6rem;
+  --gap: 0.4rem;
+}
+
+.clues :is(h3, h4, ol, li, p) { margin: 0 }
+.clues h3 { font-size: 1rem }
+.clues ol { display: grid; gap: var(--gap); padding: 0; list-style: none; font-size: 0.85rem; line-height: 1.2; --swatch: 1.9em }
+.clues li { position: relative; box-sizing: border-box; padding: 0.35em 0.5em; border: 2px solid var(--amber); border-radius: 0.6rem }
+.clues .replay { border-color: var(--primary) }
+.clues h4 { font-size: 1em; font-weight: 800; line-height: inherit }
+.clues small { display: block; font-size: 1em; font-weight: 400 }
+.clues li p { display: grid; grid-template-columns: 2.2em auto; align-items: center; white-space: nowrap }
+.clues .swatch { grid-column: 2; gap: 0.3em }
+
 .challenge { display: flex; align-items: center; gap: 0.75rem }
 .challenge button { display: inline-flex; align-items: center; gap: 0.4rem }
 
@@ -200,8 +234,10 @@ h1 span { color: white; font-weight: 400; white-space: nowrap }
 
 /* At every size the panel scrolls and the page doesn't, so no glimpse is shown out of sight. */
 @media (max-width: 62rem), (max-height: 32rem) {
-  main { grid-template-columns: minmax(0, 1fr) 21rem; gap: 0.5rem; padding: 0.5rem }
+  main, main:has(.clues) { grid-template-columns: minmax(0, 1fr) 21rem; gap: 0.5rem; padding: 0.5rem }
   main > header { padding: 0.3rem 0.3rem 0.3rem 1rem }
+  main:has(.clues) #stage { display: none } /* There isn't room for both. */
+  .clues ol { font-size: 0.75rem; --swatch: 1.6em }
   h1 { font-size: 1.2rem }
   .queue button { padding: 0.2rem 0.4rem 0.2rem 0.2rem; font-size: 0.7rem }
   .queue .portrait { width: 2rem; height: 2rem }
@@ -219,12 +255,20 @@ h1 span { color: white; font-weight: 400; white-space: nowrap }
   main.introducing { grid-template-rows: auto minmax(0, min(92vw, 44dvh)) minmax(min-content, 1fr) }
   main:has(.pass) { grid-template-rows: auto min(92vw, 44dvh, 100dvh - 26.5rem) minmax(0, 1fr) }
   main.arranging { grid-template-rows: auto 34vw minmax(0, 1fr) }
+  main:has(.clues) { grid-template: auto auto minmax(0, 1fr) / minmax(0, 1fr) }
   main > header { flex-direction: column; gap: 0.3rem; padding: 0.5rem 0.3rem 0.3rem }
+
+  /* The clues are in a row, and one that's cut off at the edge shows that there are more. */
+  .clues { padding: 0 }
+  .clues .sheet { padding: 0.3rem }
+  .clues ol { grid-auto-flow: column; grid-auto-columns: var(--card, 37vw); width: max-content }
+  .clues :is(h3, .more) { display: none }
 }
 
 @media (max-width: 34rem) {
   .queue button { grid-template-columns: auto; justify-items: center; padding: 0.25rem 0.5rem 0.1rem }
   .arranging .queue { display: none }
+  .clues { --card: 57vw }
 }
 
 @media (max-width: 22rem) {
@@ -274,3 +318,5 @@ h1 span { color: white; font-weight: 400; white-space: nowrap }
 @media (max-aspect-ratio: 3 / 2) {
   .desk { translate: -48px 62px }
 }
+
+main:has(.clues) .desk { translate: -60px 62px }

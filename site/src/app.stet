@@ -6,6 +6,7 @@ import ./rules/playback { Playback }
 import ./rules/round { Round }
 import ./views/arranging { Arranging, Undressing }
 import ./views/boarding { Boarding }
+import ./views/clues { ClueBoard }
 import ./views/queue { Queue }
 import ./views/stage { Stage }
 import ./views/stuck { Stuck }
@@ -32,6 +33,7 @@ view Page() {
       <Queue/>
     </header>
     <Stage/>
+    if game.round.phase == :arranging { <ClueBoard/> }
     <section class="panel">
       match game.round.phase {
         :ready => <Introduction/>

@@ -139,3 +139,22 @@ pub fn expect_legible_labels(tab: BrowserTab, picture: Str) {
 
   expect tab.bounding_boxes(css(".label tspan, .over")).all(line => line.height >= 12.0)
 }
+
+// Each clue, in the words that it's given in.
+pub fn clues(tab: BrowserTab) -> List<Text> {
+  List.filled_by(tab.count(css(".clues li")), at => {
+    tab.texts(css(".clues li:nth-child({at + 1}) > :is(h4, p)")).join(" ")
+  })
+}
+
+// This tangles at step 6, on the parka over the blouse.
+pub const ednas_mistake = [
+  Garment.pajamas, :pullover, :turtleneck, :scarf, :blazer, :blouse, :parka, :camisole, :shawl, :vest, :sweater,
+]
+
+pub fn tangle_and_return(tab: BrowserTab, order: [Garment], step: Int) {
+  hand_in(tab, order)
+  wait_for_replay(tab)
+  expect heading(tab) == "Tangled at step {step}!"
+  tab.click("Fix my order")
+}

@@ -1,6 +1,6 @@
 import test_tabs { BrowserTab, css, wait }
 import ./helpers {
-  ednas_link, hand_in, heading, is_within, milos_link, milos_order, open_game, open_milo,
+  clues, ednas_link, hand_in, heading, is_within, milos_link, milos_order, open_game, open_milo,
   photograph, photos_on_pass, read_pass, wait_for, chosen_windows,
 }
 
@@ -70,6 +70,8 @@ test "a photo costs no stars, the pass counts it, and practice has its own" {
   expect tab.is_visible("Practice")
   tab.click("Turn around")
   expect photos_left(tab) == "1 photo left"
+  wait_for(tab, "What comes off first?")
+  expect clues(tab).is_empty() and tab.is_visible("Take photos or see a replay to get clues.")
 }
 
 test "a reload keeps the photos, and two tabs share them" {
@@ -94,6 +96,12 @@ test "a reload keeps the photos, and two tabs share them" {
   wait_for(first, "Glimpse 3 of 7")
   first.click("Take a photo")
   expect photos_left(first) == "No photos left" and photos_left(second) == "No photos left"
+  expect clues(first).is_empty()
+
+  wait_for(first, "What comes off first?")
+  expect first.texts(css(".photo small"))
+    == ["at the neckline", "at the right cuff", "at the back hem"]
+  expect clues(second) == clues(first)
 }
 
 test "a photo is saved again if another tab's save wipes it out" {

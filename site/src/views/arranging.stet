@@ -29,7 +29,7 @@ pub view Arranging() {
 
     game.play(:move(from, to))
     await next_draw()
-    sheet = document.element("div.sheet")
+    sheet = document.element("div.sheet:has(.rack)")
     sheet.query_selector_all(".rack > li")[to].scroll_into_view(block: :nearest)
     in_sight = sheet.scroll_top
     await next_draw()

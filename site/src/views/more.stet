@@ -3,7 +3,7 @@
 import browser
 import icons { Icon }
 
-pub view LongSheet(children: view()) {
+pub view LongSheet(children: view(), ...div) {
   var has_more = false
 
   fn watch(end: HTMLElement) {
@@ -12,7 +12,7 @@ pub view LongSheet(children: view()) {
     }).observe(end)
   }
 
-  <div class="sheet">
+  <div class="sheet" ...>
     children()
     <span class="sheet-end" on.mount={watch(element)}></span>
   </div>

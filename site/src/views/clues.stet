@@ -1,0 +1,38 @@
+// The clues that are kept beside the list.
+import ../art/flat { Swatch }
+import ../game
+import ../rules/clues { Clue }
+import ./more { LongSheet }
+
+pub view ClueBoard() {
+  live count = game.clues.photos.size + game.clues.replays.size
+
+  if @count == 0 {
+    <p class="no-clues">"Take photos or see a replay to get clues."</p>
+  } else {
+    <div class="clues">
+      // It may have nothing in it to focus, so it takes the focus itself, for the keys to scroll it.
+      <LongSheet tabindex="0" role="region" aria-label="Clues">
+        <h3>{@count.with_noun("clue", "clues")}</h3>
+        <ol>
+          for photo in game.clues.photos key photo.number {
+            <li class="photo"><Card kind="Photo" clue={photo}/></li>
+          }
+          for at, replay in game.clues.replays key at {
+            <li class="replay"><Card kind="Replay" clue={replay}/></li>
+          }
+        </ol>
+      </LongSheet>
+    </div>
+  }
+}
+
+view Card(kind: Str, clue: Clue) {
+  <h4>"{kind} of glimpse {clue.number} "<small>"at the {clue.glimpse.spot.label}"</small></h4>
+  for depth, garment in clue.glimpse.layers key garment {
+    <p>
+      if depth > 0 { <em>"over "</em> }
+      <Swatch garment={garment}/>
+    </p>
+  }
+}
