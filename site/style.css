@@ -200,6 +200,28 @@ main:has(.clues) { grid-template-columns: minmax(0, 1fr) 15rem 24rem }
 .clues li p { display: grid; grid-template-columns: 2.2em auto; align-items: center; white-space: nowrap }
 .clues .swatch { grid-column: 2; gap: 0.3em }
 
+/* The whole of a photo's card opens it. */
+.photo button { position: absolute; inset: 0; display: flex; align-items: start; justify-content: end; padding: 0.35em; border-radius: 0.5rem; font-size: 1.1rem }
+.photo button:hover { background: #ffd22e22 }
+
+.open-photo {
+  grid-template-columns: minmax(0, 1fr) auto;
+  align-items: center;
+  gap: 0.5rem;
+  box-sizing: border-box;
+  width: min(100vw - 1rem, 100dvh - 4.5rem, 36rem);
+  max-width: none;
+  max-height: none;
+  margin: auto;
+  padding: 0.5rem;
+}
+
+.open-photo[open] { display: grid }
+.open-photo > * { margin: 0 }
+.open-photo h3 { padding-left: 0.3rem; font-size: 0.95rem; line-height: 1.2 }
+.open-photo button { min-height: 2.75rem }
+#photo { grid-column: 1 / -1; width: 100%; max-width: none; aspect-ratio: 1; border-radius: 0.5rem; user-select: none }
+
 .challenge { display: flex; align-items: center; gap: 0.75rem }
 .challenge button { display: inline-flex; align-items: center; gap: 0.4rem }
 
@@ -236,8 +258,6 @@ main:has(.clues) { grid-template-columns: minmax(0, 1fr) 15rem 24rem }
 @media (max-width: 62rem), (max-height: 32rem) {
   main, main:has(.clues) { grid-template-columns: minmax(0, 1fr) 21rem; gap: 0.5rem; padding: 0.5rem }
   main > header { padding: 0.3rem 0.3rem 0.3rem 1rem }
-  main:has(.clues) #stage { display: none } /* There isn't room for both. */
-  .clues ol { font-size: 0.75rem; --swatch: 1.6em }
   h1 { font-size: 1.2rem }
   .queue button { padding: 0.2rem 0.4rem 0.2rem 0.2rem; font-size: 0.7rem }
   .queue .portrait { width: 2rem; height: 2rem }
@@ -248,6 +268,10 @@ main:has(.clues) { grid-template-columns: minmax(0, 1fr) 15rem 24rem }
   .pass dt { font-size: 0.65rem }
   .pass dd { font-size: 0.95rem }
   .panel .evidence { gap: 0; padding: 0.5rem 0.8rem; --swatch: 2rem }
+  .clues ol { font-size: 0.75rem; --swatch: 1.6em }
+
+  /* The clues take the stage's place. A photo shares its clip path, which `display: none` would break. */
+  main:has(.clues) #stage { position: absolute; width: 0; height: 0 }
 }
 
 @media (max-width: 52rem) and (orientation: portrait) {

@@ -27,7 +27,8 @@ pub live can_take_photo = @go.photo_on_offer() is not none
 pub live is_practice = @go.is_practice
 pub live stars = @go.stars()
 
-live other_tabs = storage.watch("outfit/", on.outside_change: with_record((edit record) => @go.share(edit record)))
+live other_tabs =
+  storage.watch("outfit/", on.outside_change: with_record((edit record) => @go.share(edit record)))
 
 fn linked_traveler() -> Traveler? { Traveler.from_name(try router.query("traveler")) }
 

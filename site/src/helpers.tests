@@ -84,7 +84,9 @@ pub fn read_pass(tab: BrowserTab) -> List<Text> {
   tab.texts(css(".pass p > *, .pass dl > :nth-child(4) dd"))
 }
 
-pub fn photos_on_pass(tab: BrowserTab) -> List<Text> { tab.texts(css(".pass dl > :last-child > *")) }
+pub fn photos_on_pass(tab: BrowserTab) -> List<Text> {
+  tab.texts(css(".pass dl > :last-child > *"))
+}
 
 pub fn board(tab: BrowserTab, order: [Garment]) {
   watch_the_turn(tab)
@@ -149,7 +151,17 @@ pub fn clues(tab: BrowserTab) -> List<Text> {
 
 // This tangles at step 6, on the parka over the blouse.
 pub const ednas_mistake = [
-  Garment.pajamas, :pullover, :turtleneck, :scarf, :blazer, :blouse, :parka, :camisole, :shawl, :vest, :sweater,
+  Garment.pajamas,
+  :pullover,
+  :turtleneck,
+  :scarf,
+  :blazer,
+  :blouse,
+  :parka,
+  :camisole,
+  :shawl,
+  :vest,
+  :sweater,
 ]
 
 pub fn tangle_and_return(tab: BrowserTab, order: [Garment], step: Int) {

@@ -1,9 +1,10 @@
 // The judge trusts that each glimpse was really visible, so these look at the page's layout.
-import test_tabs { BoundingBox, BrowserTab, becomes_true, css }
+import test_tabs { BoundingBox, BrowserTab, becomes_true, css, wait }
 import ./art/shape { Point }
 import ./helpers {
-  arrange, cloths, distance_to_line, expect_legible_labels, expect_readable, fill, is_within,
-  labels, open_game, pin_clearance, wait_for, watch_the_turn, windows,
+  arrange, chosen_windows, ednas_link, photograph, rack, cloths, distance_to_line,
+  expect_legible_labels, expect_readable, fill, is_within, labels, open_game, pin_clearance,
+  wait_for, watch_the_turn, windows,
 }
 import ./rules/garments { Garment }
 import ./rules/glimpses { Glimpse }
@@ -23,17 +24,17 @@ fn expect_close_up_in_sight(tab: BrowserTab, width: Int, height: Int) {
 }
 
 // At a cuff the top garment shows as its sleeve, and at a hem as its body.
-fn cloth_at(glimpse: Glimpse, garment: Garment) -> Text {
-  (peek, cloth) = ("[data-spot={glimpse.spot.name}]", "[fill='{fill(garment)}']")
+fn cloth_at(picture: Str, glimpse: Glimpse, garment: Garment) -> Text {
+  (peek, cloth) = ("{picture} [data-spot={glimpse.spot.name}]", "[fill='{fill(garment)}']")
   css(match (garment == glimpse.layers[0], glimpse.spot.edge) {
     (true, :cuff) => "{peek} + {cloth} > path"
-    (true, :hem) => ".torso > {cloth} rect"
+    (true, :hem) => "{picture} .torso > {cloth} rect"
     else => "{peek} > {cloth} > :last-child"
   })
 }
 
 // Pointing at a shape fails if anything else is drawn over it there.
-fn expect_labeled(tab: BrowserTab, glimpse: Glimpse, named: [Garment]) {
+fn expect_labeled(tab: BrowserTab, glimpse: Glimpse, named: [Garment], picture: Str = "#stage") {
   expect labels(tab) == named.map(garment => "{garment.label}")
   expect_pins_clear(tab)
   pins = tab.bounding_boxes(css(".pin"))
@@ -42,7 +43,7 @@ fn expect_labeled(tab: BrowserTab, glimpse: Glimpse, named: [Garment]) {
   for row, garment in named {
     expect is_within(names[row], cards[row])
     expect cloths(tab, ":nth-child({row + 1} of .label)") == [garment]
-    cloth = cloth_at(glimpse, garment)
+    cloth = cloth_at(picture, glimpse, garment)
     (pin, box) = (pins[row], tab.bounding_box(cloth))
     tab.point_at(cloth, pin.x + pin.width / 2.0 - box.x, pin.y + pin.height / 2.0 - box.y)
   }
@@ -189,5 +190,61 @@ test "a replay's explanation can be read to its end in any window" {
     expect_readable(tab, ".lead")
     expect_readable(tab, ".evidence")
     expect_close_up_in_sight(tab, width, height)
+  }
+}
+
+fn expect_photo_in_sight(tab: BrowserTab, width: Int, height: Int) {
+  window = BoundingBox { x: 0.0, y: 0.0, width: F64(width), height: F64(height) }
+  photo = tab.bounding_box(css("#photo"))
+  expect is_within(photo, window) and is_within(tab.bounding_box("Close"), window)
+  expect tab.bounding_boxes(css(".label")).all(label => is_within(label, photo))
+}
+
+test "a photo opens on a phone, and the list is then as it was left" {
+  set_time_limit(120s)
+  tab = open_game(ednas_link)
+  tab.resize(360, 640)
+  photograph(tab, [2, 3, 5])
+  tab.scroll_by(css(".rack"), 0.0, 1000.0)
+  (order, place) = (rack(tab), tab.bounding_box(css(".rack")))
+  expect_readable(tab, ".end-mark:last-of-type")
+  tab.tap("Open the photo of glimpse 3")
+  wait(1m)
+  expect labels(tab) == ["Starry pajama top", "Quilted parka", "Dotted blouse", "Striped sweater"]
+  expect tab.is_visible("Glimpse 3, at the back hem")
+  expect_photo_in_sight(tab, 360, 640)
+  expect_legible_labels(tab, "#photo")
+  tab.tap("Close")
+  expect labels(tab).is_empty() and rack(tab) == order and tab.bounding_box(css(".rack")) == place
+}
+
+test "a photo opens and closes by the keys, and is in sight in any window" {
+  set_time_limit(240s)
+  tab = open_game(ednas_link)
+  photograph(tab, [4])
+  tab.press("shift+tab")
+  tab.press("enter")
+  for (width, height) in chosen_windows.list() + [(200, 200), (1100, 200), (200, 1100)] {
+    tab.resize(width, height)
+    expect_photo_in_sight(tab, width, height)
+  }
+
+  tab.press("escape")
+  expect labels(tab).is_empty() and tab.is_focused("Open the photo of glimpse 4")
+}
+
+test "a photo points at each of its garments, and shows no other garment or glimpse" {
+  set_time_limit(180s)
+  numbers: List<Int> = each([1, 2, 3].list(), [4, 5, 6].list(), [7].list())
+  tab = open_game(ednas_link)
+  tab.resize(360, 640)
+  photograph(tab, numbers)
+  for number in numbers {
+    glimpse = pack(:edna, 7).outfit.glimpses[number - 1]
+    tab.click("Open the photo of glimpse {number}")
+    expect_labeled(tab, glimpse, glimpse.layers, picture: "#photo")
+    expect tab.count(css(".peek")) == 1
+    expect cloths(tab, "#photo") == Garment.all.filter(garment => glimpse.layers.has(garment))
+    tab.click("Close")
   }
 }

@@ -49,7 +49,9 @@ pub view Labels(glimpse: Glimpse, tangle: Tangle?, patch: Placement, camera: Pla
       }
       <Label garment={garment} y={line.end.y} pin={line.pin}/>
       if row > 0 {
-        <text class="over" x={left_edge + 120.0} y={line.end.y - 39.5} font-size={text_size}>"over"</text>
+        <text class="over" x={left_edge + 120.0} y={line.end.y - 39.5} font-size={text_size}>
+          "over"
+        </text>
       }
     }
   </g>
@@ -64,6 +66,7 @@ view Label(garment: Garment, y: F64, pin: Point) {
   live leader = "M{pin.x} {pin.y}L{left_edge} {y}"
 
   (pattern, noun) = garment.label.cut(' ')
+
   <g class="label">
     <path d={@leader} stroke-width="6"/>
     <path d={@leader} stroke="white"/>

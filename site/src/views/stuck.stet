@@ -33,7 +33,9 @@ view Evidence(tangle: Tangle) {
   position = game.round.seen.find(tangle.glimpse) else return
 
   <div class="evidence">
-    <h3>"You saw it in "<span>"glimpse {position + 1},"</span>" at the {tangle.glimpse.spot.label}"</h3>
+    <h3>
+      "You saw it in "<span>"glimpse {position + 1},"</span>" at the {tangle.glimpse.spot.label}"
+    </h3>
     <Swatch garment={tangle.outer}/>
     <em>"over"</em>
     <Swatch garment={tangle.inner}/>

@@ -24,7 +24,8 @@ pub view Introduction() {
         "and can take {game.traveler.photos.with_noun("photo", "photos")}."
       </li>
       <li>
-        <strong>"Arrange"</strong>"From memory and clues, sort the garments from outermost to innermost."
+        <strong>"Arrange"</strong>
+        "From memory and clues, sort the garments from outermost to innermost."
       </li>
       <li>
         <strong>"Undress"</strong>
@@ -78,7 +79,9 @@ pub view Watching() {
   <footer class="turn-buttons">
     <p class="muted">"Pause for as long as you like, but there's no going back."</p>
     // A button that was `disabled` would lose the focus between one glimpse and the next.
-    <button aria-disabled={not game.can_take_photo} on.click={game.take_photo()}>"Take a photo"</button>
+    <button aria-disabled={not game.can_take_photo} on.click={game.take_photo()}>
+      "Take a photo"
+    </button>
     <button autofocus on.click={game.toggle_pause()}>
       if game.is_paused {
         <Icon name={icons.play}/>"Resume"
