@@ -142,6 +142,13 @@ h1 span { color: white; font-weight: 400; white-space: nowrap }
 .rack > .knotted { border-color: var(--primary); background: #ff3b2f26 }
 .rack > .pulling { border-color: #d9a400; background: #ffd22e40 }
 
+/* A mark fits under its garment's name, so no row changes its height at a drop. */
+.entry { position: relative; display: flex }
+.entry:has(.mark) .swatch { padding-bottom: 0.9rem; line-height: 1 }
+.entry:has(.mark) svg { margin-bottom: -0.9rem }
+.mark { position: absolute; top: 52%; left: calc(var(--swatch) + 0.6rem); color: var(--primary-text); font-size: 0.75rem; line-height: 1.1; white-space: nowrap }
+.rack > li:has(.mark) { border-color: var(--primary) }
+
 /* The checklist scrolls by itself, so following a row doesn't take the heading out of sight. */
 .checklist { flex: initial; overflow-y: auto; scroll-padding-block: 0.25rem 1.5rem }
 
@@ -297,6 +304,7 @@ main:has(.clues) { grid-template-columns: minmax(0, 1fr) 15rem 24rem }
 
 @media (max-width: 22rem) {
   .turn-buttons svg { display: none }
+  .arranging .rack > li { gap: 0; padding-inline: 0 }
   .pass dt { font-size: 0.6rem }
   .pass dd { font-size: 0.85rem }
 }

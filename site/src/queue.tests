@@ -22,13 +22,20 @@ test "a tangle saves no stars, a fourth wrong order still tangles, and boarding 
   set_time_limit(120s)
   tab = open_milo()
   watch_the_turn(tab)
-  for first in [Garment.vest, :raincoat, :pajamas, :vest] {
-    arrange(tab, [first].list() + milos_order.filter(other => other != first))
+  for (early, step) in [
+    (Garment.vest, 1),
+    (Garment.raincoat, 1),
+    (Garment.pajamas, 1),
+    (Garment.vest, 2),
+  ] {
+    var order = milos_order.filter(other => other != early)
+    order.insert(step - 1, early)
+    arrange(tab, order)
     handed_in = rack(tab)
     tab.click("Undress in this order")
     expect rack(tab) == handed_in
     expect becomes_true(10s, () => tab.is_visible("Fix my order"))
-    expect heading(tab) == "Tangled at step 1!" and labels(tab)[1] == first.label
+    expect heading(tab) == "Tangled at step {step}!" and labels(tab)[1] == early.label
     expect tab.is_visible("Milo, 4 layers, 0 of 3 stars")
     tab.click("Fix my order")
     expect rack(tab) == handed_in

@@ -19,7 +19,7 @@ pub view Photo(traveler: Traveler, glimpse: Glimpse, description: Str) {
         <Figure
           traveler={traveler}
           worn={glimpse.layers}
-          untucked={[glimpse]}
+          untucked={[copy glimpse]}
           shape={shape}
           mood={:innocent}
         />

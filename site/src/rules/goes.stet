@@ -148,9 +148,11 @@ pub fn Go.play(edit self, command: Command, edit record: Record) {
 
   // Each wrong order that's handed in is one tangle more, for every tab, and nothing else is.
   spec was = old @playback.round
-  spec is_wrong =
-    was.phase == :arranging and command == :undress and not is_consistent(was.answer, was.seen)
   claim if is_under_way(old self, old record) {
+    is_wrong = was.phase == :arranging
+      and command == :undress
+      and not @clues.rule_out(was.answer)
+      and not is_consistent(was.answer, was.seen)
     is_under_way(self, record)
       and @is_practice == old @is_practice
       and @tangles == max(old @tangles, old record.tangles) + if is_wrong { 1 } else { 0 }
@@ -161,6 +163,7 @@ pub fn Go.play(edit self, command: Command, edit record: Record) {
   round = copy @playback.round
   @catch_up(record)
   if @playback.round != round { return }
+  if command == :undress and @clues.rule_out(round.answer) { return }
   before = @playback.bookmark()
   @playback.play(command)
 

@@ -5,6 +5,13 @@ import ./travelers { Traveler }
 const right = [Garment.blouse, :pajamas, :vest, :raincoat]
 const wrong = [Garment.blouse, :pajamas, :raincoat, :vest]
 
+// Each of these tangles on an overlap that the ones before it left no clue about.
+const mistakes = [
+  wrong,
+  [Garment.blouse, :vest, :raincoat, :pajamas],
+  [Garment.pajamas, :blouse, :vest, :raincoat],
+]
+
 fn open(record: Record) -> Go { Go(Deal { traveler: :milo, seed: 1 }, record) }
 
 // Runs the clock until the round waits for the player.
@@ -19,13 +26,16 @@ fn after_the_turn(edit record: Record) -> Go {
   go
 }
 
-fn hand_in(edit go: Go, order: [Garment], edit record: Record) {
+fn arrange(edit go: Go, order: [Garment], edit record: Record) {
   go.play(:try_again, edit record)
   for to, garment in order {
     from = go.playback.round.answer.find(garment) else panic("{garment.label} isn't listed")
     go.play(:move(from, to), edit record)
   }
+}
 
+fn hand_in(edit go: Go, order: [Garment], edit record: Record) {
+  arrange(edit go, order, edit record)
   go.play(:undress, edit record)
 }
 
@@ -34,8 +44,8 @@ test "each tangle costs a star until one is left, and a second go earns none" {
   var record = Record(0)
   for expected in [some(stars), none] {
     var go = after_the_turn(edit record)
-    for _ in 0..tangles {
-      hand_in(edit go, wrong, edit record)
+    for mistake in mistakes[..tangles] {
+      hand_in(edit go, mistake, edit record)
       run(edit go, edit record)
       expect go.playback.round.phase == :replay and go.stars() is none
     }
@@ -192,6 +202,16 @@ test "a replay is a clue in no tab until it's shown, and then once in each" {
   expect first.clues == record.clues and second.clues == record.clues and second.tangles == 2
 }
 
+test "an order that breaks a clue isn't handed in, even by a tab that hasn't heard of the clue" {
+  var record = Record(0)
+  var first = after_the_turn(edit record), second = open(record)
+  arrange(edit second, wrong, edit record)
+  hand_in(edit first, wrong, edit record)
+  run(edit first, edit record)
+  second.play(:undress, edit record)
+  expect second.playback.round.phase == :arranging and second.tangles == 1 and record.tangles == 1
+}
+
 test "a saved clue that isn't true of the outfit is dropped" {
   var record = Record(0)
   _ = after_the_turn(edit record)
@@ -274,7 +294,7 @@ fn take_step(step: Step, edit go: Go, edit record: Record, edit memory: Memory) 
     :move => go.play(:move(0, 3), edit record)
     :hand_in(is_right) => if phase is :arranging | :replay {
       hand_in(edit go, if is_right { right } else { wrong }, edit record)
-      if not is_right { memory.wrong_orders += 1 }
+      if not is_right and go.playback.round.phase != :arranging { memory.wrong_orders += 1 }
     }
     :give_up => if phase.is_in_progress() {
       go.give_up(edit record)

@@ -10,6 +10,7 @@ import ./more { LongSheet }
 pub view Arranging() {
   // The list always starts out wrong, so a stray click that handed it in would cost a star.
   live is_untouched = game.round.answer == game.round.wrong_order
+  live is_marked = game.clues.rule_out(game.round.answer)
   live lists = [game.round.answer]
   live rack = sortable.board(
     @lists,
@@ -45,22 +46,55 @@ pub view Arranging() {
       index={0}
       label="Garments, from outermost to innermost"
     >
-      view row(garment) { <Swatch garment={garment}/> }
+      view row(garment) { <Row garment={garment}/> }
     </sortable.Column>
     <p class="end-mark"><b>"Innermost"</b></p>
   </LongSheet>
+  <SpokenMarks/>
   <footer>
     <button on.click={game.call_up(game.traveler)}>"New outfit"</button>
-    <button class="primary" disabled={@is_mid_move or @is_untouched} on.click={game.play(:undress)}>
+    <button
+      class="primary"
+      disabled={@is_mid_move or @is_untouched or @is_marked}
+      on.click={game.play(:undress)}
+    >
       if @is_mid_move {
         "Drop the garment first"
       } else if @is_untouched {
         "Move a garment first"
+      } else if @is_marked {
+        "Check your clues first"
       } else {
         "Undress in this order"
       }
     </button>
   </footer>
+}
+
+// A mark goes by the answer, so it stays as it is until a held row is dropped.
+fn mark_of(garment: Garment) -> Garment? {
+  game.clues.mark(game.round.answer, try game.round.answer.find(garment))
+}
+
+view Row(garment: Garment) {
+  <span class="entry">
+    <Swatch garment={garment}/>
+    if mark_of(garment) is some(outer) { <small class="mark">"Goes under {outer.phrase()}"</small> }
+  </span>
+}
+
+// Tells a screen reader what a drop has changed. A mark can't be part of its row's name, since
+// extra/sortable announces a drop by the name that the row had before it.
+view SpokenMarks() {
+  live count = game.round.answer.count(garment => mark_of(garment) is not none)
+
+  <div class="sr-only" role="status" aria-atomic="false">
+    <p key={@count}>"{@count.with_noun("row is", "rows are")} marked."</p>
+    for garment in game.round.answer {
+      outer = mark_of(garment) else continue
+      <p key={outer}>"{garment.label} goes under {outer.phrase()}."</p>
+    }
+  </div>
 }
 
 pub view Undressing() {
