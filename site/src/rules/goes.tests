@@ -234,6 +234,7 @@ test "a saved clue that isn't true of the outfit is dropped" {
 
 type Tab = Int where 0 <= it <= 2
 type Frames = Int where 1 <= it <= 40
+type Mistake = Int where 0 <= it <= 2
 
 type Step =
   | reload
@@ -244,7 +245,8 @@ type Step =
   | got_it
   | pause
   | move
-  | hand_in(is_right: Bool)
+  | photo
+  | hand_in(mistake: Mistake?)
   | give_up
 
 // What the player knows of their first go, with no regard to how it's kept.
@@ -254,6 +256,29 @@ data Memory {
   wrong_orders: Int = 0,
   finished_glimpses: Int = 0,
   frames_shown: List<Int> = [0, 0, 0],
+  photo: Int? = none,
+  replays: List<List<Garment>> = [],
+}
+
+// What Milo's glimpses show, and what the replay of each of the `mistakes` does.
+const stacks = [
+  [Garment.blouse, :pajamas, :raincoat],
+  [Garment.blouse, :pajamas, :vest],
+  [Garment.blouse, :vest, :raincoat],
+]
+
+const lessons = [[Garment.vest, :raincoat], [Garment.pajamas, :vest], [Garment.blouse, :pajamas]]
+
+fn Memory.stacks(self) -> List<List<Garment>> {
+  if @photo is some(number) { [stacks[number - 1].list()].list() + @replays } else { @replays }
+}
+
+fn Memory.forbids(self, order: [Garment]) -> Bool {
+  @stacks().any(stack => order.filter(garment => stack.has(garment)) != stack)
+}
+
+fn stacks_of(go: Go) -> List<List<Garment>> {
+  (go.clues.photos + go.clues.replays).map(clue => clue.glimpse.layers)
 }
 
 fn watch_a_frame(edit go: Go, edit record: Record, edit memory: Memory) {
@@ -264,6 +289,13 @@ fn watch_a_frame(edit go: Go, edit record: Record, edit memory: Memory) {
     expect before.seen.size > memory.finished_glimpses
     memory.frames_shown[before.seen.size - 1] += 1
     if go.playback.round.phase != :showing { memory.finished_glimpses += 1 }
+  }
+
+  if go.playback.round.phase == :replay
+      and mistakes.find_where(it => it == before.answer) is some(mistake) {
+    if not memory.replays.has(lessons[mistake].list()) {
+      memory.replays.push(lessons[mistake].list())
+    }
   }
 
   if before.phase != :boarded and go.playback.round.phase == :boarded {
@@ -292,9 +324,19 @@ fn take_step(step: Step, edit go: Go, edit record: Record, edit memory: Memory) 
     }
     :pause => go.toggle_pause()
     :move => go.play(:move(0, 3), edit record)
-    :hand_in(is_right) => if phase is :arranging | :replay {
-      hand_in(edit go, if is_right { right } else { wrong }, edit record)
-      if not is_right and go.playback.round.phase != :arranging { memory.wrong_orders += 1 }
+    :photo => {
+      number = go.playback.round.seen.size
+      go.take_photo(edit record)
+      if phase == :showing and number > memory.finished_glimpses and memory.photo is none {
+        memory.photo = number
+      }
+    }
+    :hand_in(mistake) => if phase is :arranging | :replay {
+      order = mistake.map(at => mistakes[at]) else right
+      hand_in(edit go, order, edit record)
+      if memory.has_ended { return }
+      expect (go.playback.round.phase == :arranging) == memory.forbids(order)
+      if mistake is not none and not memory.forbids(order) { memory.wrong_orders += 1 }
     }
     :give_up => if phase.is_in_progress() {
       go.give_up(edit record)
@@ -318,7 +360,7 @@ test "however three tabs are played and reloaded, the first go is kept, fair and
   }
 
   ending: List<(Tab, Step)> = [
-    (0, :reload), (0, :turn_around), (0, :watch_to_the_end), (0, :hand_in(true)),
+    (0, :reload), (0, :turn_around), (0, :watch_to_the_end), (0, :hand_in(none)),
     (0, :watch_to_the_end),
   ]
   for (tab, step) in opening + steps + ending {
@@ -329,6 +371,8 @@ test "however three tabs are played and reloaded, the first go is kept, fair and
     if memory.has_ended { continue }
     expect reopened.playback.round.phase.is_in_progress() == memory.has_begun
     expect reopened.tangles == memory.wrong_orders
+    expect stacks_of(reopened) == memory.stacks()
+    expect tabs.all(go => stacks_of(go).all(stack => memory.stacks().has(stack)))
     if tabs.any(go => not go.playback.round.phase.is_watching()) {
       expect memory.frames_shown.all(frames => frames * 250 >= 800)
     }
