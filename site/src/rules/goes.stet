@@ -1,7 +1,8 @@
 // A tab's go at an outfit, and the record that it shares with every other go at that outfit.
 import json { Json }
 import ./bookmarks { Bookmark }
-import ./clues { Clue, Clues, pool }
+import ./clues { Clue, Clues, are_true, breaks_a_clue, includes, lesson }
+import ./garments { Garment }
 import ./judge { first_tangle, is_consistent }
 import ./packing { Deal, pack }
 import ./playback { Playback }
@@ -30,12 +31,18 @@ pub type Go {
   number: Size = 0,
 }
   claim @number == 0 or @is_practice
+  claim @clues.photos.size <= @deal.traveler.photos
+  claim are_true(@clues, @playback.round.outfit.glimpses)
+  // A replay that's on the stage is a clue.
+  claim if lesson(@playback.round) is some(replay) { @clues.replays.has(replay) }
 
 pub fn Go.new(deal: Deal, record: Record) -> Go {
   claim result.deal == deal and result.stars() is none
   claim if record.goes_ended > 0 { result.is_practice }
   claim if record == Record(0) { not result.is_practice and result.tangles == 0 }
   claim if not result.is_practice { result.tangles == record.tangles }
+  claim if result.playback.round.phase == :ready { result.clues == Clues {} }
+  claim learns_fairly(Clues {}, record, result)
 
   var go = Go { deal, playback: Playback(Round(pack(deal.traveler, deal.seed))) }
   go.catch_up(record)
@@ -64,6 +71,12 @@ pub fn Go.stars(self) -> Int? {
 pub fn Go.catch_up(edit self, record: Record) {
   claim if not old @playback.round.phase.is_watching() { identical(@playback, old @playback) }
   claim @has_boarded() == old @has_boarded()
+  claim learns_fairly(old @clues, record, self)
+
+  // A tab that plays on as practice keeps its own clues, and gets none from the next go.
+  claim if old @playback.round.phase != :ready and record.goes_ended != @number {
+    @clues == old @clues
+  }
 
   if @has_boarded() { return }
   if @playback.round.phase == :ready { return @join(record) }
@@ -71,7 +84,10 @@ pub fn Go.catch_up(edit self, record: Record) {
   if record.goes_ended != @number { return }
 
   @tangles = max(@tangles, record.tangles)
-  if record.clues != @clues { @clues = @pooled(record.clues, @clues) }
+  if record.clues != @clues {
+    @clues.pool(record.clues, @playback.round.outfit.glimpses, @deal.traveler.photos)
+  }
+
   (some(mine), some(saved)) = (@playback.bookmark(), record.bookmark) else return
   if mine.is_behind(saved) and Playback.resume(@playback.round.outfit, saved) is some(on) {
     @playback = on
@@ -85,8 +101,8 @@ fn Go.join(edit self, record: Record) {
   if record.bookmark is some(saved) {
     match Playback.resume(@playback.round.outfit, saved) {
       some(resumed) => {
-        @clues = @pooled(record.clues, Clues {})
         @playback = resumed
+        @clues.pool(record.clues, @playback.round.outfit.glimpses, @deal.traveler.photos)
         @clues.learn_from(@playback.round)
       }
       none => (@number, @tangles) = (record.goes_ended + 1, 0)
@@ -96,15 +112,19 @@ fn Go.join(edit self, record: Record) {
   @is_practice = @number > 0
 }
 
-fn Go.pooled(self, saved: Clues, own: Clues) -> Clues {
-  pool(saved, own, @playback.round.outfit.glimpses, @deal.traveler.photos)
+// Catches up, and puts in the record any clue that it lacks, as when another tab's save crossed
+// with this one's.
+pub fn Go.share(edit self, edit record: Record) {
+  claim learns_fairly(old @clues, old record, self)
+    and shares_clues(old self, old record, self, record)
+  claim record == Record { ..old record, clues: record.clues }
+
+  @catch_up(record)
+  @note_clues(edit record)
 }
 
-// Catches up, and puts in the record any clue that it lacks, as when another tab's save crossed
-// with this one's. The bookmark is left alone, since a tab that's paused has an older time in its
-// own.
-pub fn Go.share(edit self, edit record: Record) {
-  @catch_up(record)
+// The bookmark is left alone, since a tab that's paused has an older time in its own.
+fn Go.note_clues(self, edit record: Record) {
   if record.goes_ended == @number and record.bookmark is not none { record.clues = @clues }
 }
 
@@ -114,6 +134,11 @@ pub fn Go.photos_left(self) -> Size { @deal.traveler.photos - @clues.photos.size
 
 // The photo that could be taken now.
 pub fn Go.photo_on_offer(self) -> Clue? {
+  claim (result is not none)
+    == (@playback.round.phase == :showing
+      and @clues.photos.size < @deal.traveler.photos
+      and every photo in @clues.photos { photo.number != @playback.round.seen.size })
+
   round = @playback.round
   if round.phase != :showing or @photos_left() == 0 { return none }
   photo = Clue { number: round.seen.size, glimpse: try round.close_up() }
@@ -122,13 +147,46 @@ pub fn Go.photo_on_offer(self) -> Clue? {
 
 // A photo is of what was on the screen, so none is taken if another tab has moved on.
 pub fn Go.take_photo(edit self, edit record: Record) {
+  claim shares_clues(old self, old record, self, record)
+  claim record == Record { ..old record, clues: record.clues }
+
+  // A new photo is of the glimpse that was on the stage, and is saved if the round is.
+  spec was = old @playback.round
+  claim every photo in @clues.photos {
+    old @clues.photos.has(photo)
+      or old record.clues.photos.has(photo)
+      or (was.phase == :showing
+        and was.close_up() == photo.glimpse
+        and photo.number == was.seen.size
+        and if is_under_way(self, record) and record.bookmark is not none {
+          record.clues.photos.has(photo)
+        })
+  }
+
+  claim every replay in @clues.replays {
+    old @clues.replays.has(replay)
+      or old record.clues.replays.has(replay)
+      or lesson(@playback.round) == replay
+  }
+
+  // Unless another tab is ahead, the clock is left alone, and a photo that's allowed is taken.
+  claim if is_under_way(old self, old record) and old record.bookmark == old @playback.bookmark() {
+    @playback == old @playback
+      and if old record.clues == old @clues
+          and was.phase == :showing
+          and old @clues.photos.size < @deal.traveler.photos {
+            includes(@clues, old @clues)
+              and any photo in @clues.photos { photo.number == was.seen.size }
+          }
+  }
+
   wanted = @photo_on_offer()
   @catch_up(record)
   photo = @photo_on_offer() else return
   if wanted != photo { return }
 
-  @clues = @pooled(@clues, Clues { photos: [photo] })
-  @share(edit record)
+  @clues.pool(Clues { photos: [photo] }, @playback.round.outfit.glimpses, @deal.traveler.photos)
+  @note_clues(edit record)
 }
 
 // No tangle is forgotten, no go that has ended comes back, and a saved round stays saved.
@@ -143,8 +201,37 @@ spec fn is_under_way(go: Go, record: Record) -> Bool {
   go.playback.round.phase.is_in_progress() and record.goes_ended == go.number
 }
 
+// Each clue was the tab's already, or is in the record, or is the replay that's on the stage.
+spec fn learns_fairly(before: Clues, record: Record, go: Go) -> Bool {
+  (every photo in go.clues.photos { before.photos.has(photo) or record.clues.photos.has(photo) })
+    and every replay in go.clues.replays {
+      before.replays.has(replay)
+        or record.clues.replays.has(replay)
+        or lesson(go.playback.round) == replay
+    }
+}
+
+// The record gets no clues but the tab's. Until the go ends, the tab has every clue that was saved,
+// so that a photo from any tab uses up the allowance of all.
+spec fn shares_clues(before: Go, saved: Record, go: Go, record: Record) -> Bool {
+  (record.clues == saved.clues or record.clues == go.clues or record == Record(go.number + 1))
+    and if is_under_way(before, saved)
+        and are_true(saved.clues, before.playback.round.outfit.glimpses)
+        and saved.clues.photos.size <= before.deal.traveler.photos {
+          includes(go.clues, saved.clues)
+        }
+}
+
 pub fn Go.play(edit self, command: Command, edit record: Record) {
   claim keeps(old record, record) and @has_boarded() == old @has_boarded()
+  claim learns_fairly(old @clues, old record, self)
+    and shares_clues(old self, old record, self, record)
+
+  // An order is handed in just when it breaks no clue, whichever tab found the clue.
+  claim if old @playback.round.phase == :arranging {
+    (@playback.round.phase != :arranging)
+      == (command == :undress and not breaks_a_clue(old @playback.round.answer, @clues))
+  }
 
   // Each wrong order that's handed in is one tangle more, for every tab, and nothing else is.
   spec was = old @playback.round
@@ -174,6 +261,8 @@ pub fn Go.play(edit self, command: Command, edit record: Record) {
 }
 
 pub fn Go.tick(edit self, gap: Duration, edit record: Record) {
+  claim learns_fairly(old @clues, old record, self)
+    and shares_clues(old self, old record, self, record)
   claim if @has_boarded() == old @has_boarded() {
     keeps(old record, record)
   } else {
@@ -220,4 +309,12 @@ fn Go.note(self, edit record: Record) {
   }
 
   record = Record { goes_ended: @number, tangles: @tangles, bookmark, clues: @clues }
+}
+
+// No clue ever stands in the way of an order that fits every glimpse.
+pub proof fn never_misleads(go: Go, order: [Garment]) {
+  claim if is_consistent(order, go.playback.round.outfit.glimpses) {
+    not go.clues.rule_out(order)
+      and every row in 0..order.size { go.clues.mark(order, row) is none }
+  }
 }
