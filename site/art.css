@@ -65,4 +65,4 @@
 .label text { text-anchor: start }
 .bubble text { font-size: 18px }
 .overlooked .label rect { stroke: #ff3b2f; stroke-width: 5 }
-.over { fill: white; font-style: italic }
+.art .over { fill: white; stroke: var(--ink); stroke-width: 6; paint-order: stroke; font-style: italic }

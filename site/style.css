@@ -292,14 +292,14 @@ main:has(.clues) { grid-template-columns: minmax(0, 1fr) 15rem 24rem }
   /* The clues are in a row, and one that's cut off at the edge shows that there are more. */
   .clues { padding: 0 }
   .clues .sheet { padding: 0.3rem }
-  .clues ol { grid-auto-flow: column; grid-auto-columns: var(--card, 37vw); width: max-content }
+  .clues ol { grid-auto-flow: column; grid-auto-columns: var(--clue-width, 37vw); width: max-content }
   .clues :is(h3, .more) { display: none }
 }
 
 @media (max-width: 34rem) {
   .queue button { grid-template-columns: auto; justify-items: center; padding: 0.25rem 0.5rem 0.1rem }
   .arranging .queue { display: none }
-  .clues { --card: 57vw }
+  .clues { --clue-width: 57vw }
 }
 
 @media (max-width: 22rem) {
