@@ -8,9 +8,11 @@ import ./packing { Deal, pack }
 import ./playback { Playback }
 import ./round { Command, Round }
 
-// `goes_ended` counts those that were boarded or given up, and the rest is about the go after them.
+// `goes_ended` counts those that were boarded or given up, and `is_turn_seen` says that every
+// glimpse has been on screen, in any go. The rest is about the go after those that have ended.
 pub data Record {
   goes_ended: Size,
+  is_turn_seen: Bool = false,
   tangles: Size,
   bookmark: Bookmark? = none,
   clues: Clues = Clues {},
@@ -19,6 +21,11 @@ pub data Record {
 pub Record is Json { is_saved = true }
 
 pub fn Record.new(goes_ended: Size) -> Record { Record { goes_ended, tangles: 0 } }
+
+// Nothing of a go outlasts it but that the turn has been seen.
+fn Record.end_go(edit self, number: Size) {
+  self = Record { ..Record(number + 1), is_turn_seen: @is_turn_seen }
+}
 
 // `number` is how many goes had ended when this one began, so tabs with the same number are playing
 // the same go. Once one of them has ended it, the others play on as practice.
@@ -214,7 +221,9 @@ spec fn learns_fairly(before: Clues, record: Record, go: Go) -> Bool {
 // The record gets no clues but the tab's. Until the go ends, the tab has every clue that was saved,
 // so that a photo from any tab uses up the allowance of all.
 spec fn shares_clues(before: Go, saved: Record, go: Go, record: Record) -> Bool {
-  (record.clues == saved.clues or record.clues == go.clues or record == Record(go.number + 1))
+  (record.clues == saved.clues
+      or record.clues == go.clues
+      or record == Record { ..Record(go.number + 1), is_turn_seen: record.is_turn_seen })
     and if is_under_way(before, saved)
         and are_true(saved.clues, before.playback.round.outfit.glimpses)
         and saved.clues.photos.size <= before.deal.traveler.photos {
@@ -285,6 +294,9 @@ pub fn Go.tick(edit self, gap: Duration, edit record: Record) {
   before = @playback.bookmark()
   @playback.tick(gap)
   @clues.learn_from(@playback.round)
+
+  // This waits for a frame, since a hidden tab gets to each glimpse without showing it.
+  if @playback.round.is_turn_seen() { record.is_turn_seen = true }
   if @playback.bookmark() != before { @note(edit record) }
 }
 
@@ -293,22 +305,22 @@ pub fn Go.give_up(self, edit record: Record) {
   claim record.goes_ended > @number
   claim if old record.goes_ended > @number { identical(record, old record) }
 
-  if record.goes_ended <= @number { record = Record(@number + 1) }
+  if record.goes_ended > @number { return }
+
+  // A round that was saved before there was skipping can be past its turn, and have had no frame.
+  if not @playback.round.phase.is_watching() { record.is_turn_seen = true }
+  record.end_go(@number)
 }
 
 fn Go.note(self, edit record: Record) {
   if record.goes_ended > @number { return }
-  mine = @playback.bookmark() else {
-    record = Record(@number + 1)
-    return
-  }
-
+  mine = @playback.bookmark() else return record.end_go(@number)
   bookmark = match record.bookmark {
     some(saved) if record.goes_ended == @number and saved.outranks(mine) => copy saved
     else => mine
   }
 
-  record = Record { goes_ended: @number, tangles: @tangles, bookmark, clues: @clues }
+  record = Record { ..record, goes_ended: @number, tangles: @tangles, bookmark, clues: @clues }
 }
 
 // No clue ever stands in the way of an order that fits every glimpse.

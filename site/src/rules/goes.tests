@@ -232,6 +232,56 @@ test "a saved clue that isn't true of the outfit is dropped" {
   expect open(record).clues == Clues { replays: [vest_over_raincoat] }
 }
 
+// At this rate, Milo's last glimpse becomes the close-up at frame 56.
+test "the turn counts as seen from its last glimpse on, and later goes don't forget it" {
+  (frames, is_seen) = each((0, false), (8, false), (55, false), (56, true), (80, true))
+  var record = Record(0)
+  var go = open(record)
+  go.play(:start_turn, edit record)
+  for _ in 0..frames { go.tick(250ms, edit record) }
+  for _ in 0..2 {
+    go.give_up(edit record)
+    expect record.is_turn_seen == is_seen
+    go = open(record)
+    go.play(:start_turn, edit record)
+  }
+}
+
+test "a last glimpse that only a hidden tab has got to doesn't count as seen" {
+  var record = Record(0)
+  var go = open(record), hidden = open(record)
+  go.play(:start_turn, edit record)
+  for _ in 0..50 { go.tick(250ms, edit record) }
+  hidden.share(edit record)
+  expect go.playback.round.seen.size == 2 and hidden.playback.round.seen.size == 3
+  go.give_up(edit record)
+  hidden.share(edit record)
+  expect not record.is_turn_seen
+}
+
+test "the turn counts as seen in a tab that plays on after its go was given up" {
+  var record = Record(0)
+  var go = start(:milo, edit record)
+  Go(go.deal, record).give_up(edit record)
+  run(edit go, edit record)
+  expect record == Record { ..Record(1), is_turn_seen: true }
+}
+
+test "the turn counts as seen in a round that was saved at the list before there was skipping" {
+  var record = Record(0)
+  _ = after_the_turn(edit record)
+  record.is_turn_seen = false
+  var go = open(record)
+  if each(false, true) {
+    go.give_up(edit record)
+  } else {
+    hand_in(edit go, right, edit record)
+    run(edit go, edit record)
+  }
+
+  expect record == Record { ..Record(1), is_turn_seen: true }
+}
+
 type Tab = Int where 0 <= it <= 2
 type Frames = Int where 1 <= it <= 40
 type Mistake = Int where 0 <= it <= 2

@@ -61,6 +61,8 @@ pub fn Round.new(puzzle: Puzzle) -> Round {
   Round { outfit: puzzle.outfit, answer: puzzle.rack, wrong_order: puzzle.rack }
 }
 
+pub fn Round.is_turn_seen(self) -> Bool { @seen.size == @outfit.glimpses.size }
+
 // What the traveler is stuck on.
 pub fn Round.tangle(self) -> Tangle? {
   claim (result is not none) == (@phase is :tangled | :rewinding | :replay)
