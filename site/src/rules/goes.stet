@@ -36,6 +36,7 @@ pub type Go {
   pub readonly clues: Clues = Clues {},
   pub readonly is_practice: Bool = false,
   number: Size = 0,
+  was_turn_seen: Bool = false,
 }
   claim @number == 0 or @is_practice
   claim @clues.photos.size <= @deal.traveler.photos
@@ -105,6 +106,7 @@ pub fn Go.catch_up(edit self, record: Record) {
 // A go that can't be resumed has been had all the same, so the one after it isn't the first.
 fn Go.join(edit self, record: Record) {
   (@number, @tangles) = (record.goes_ended, record.tangles)
+  @was_turn_seen = record.is_turn_seen
   if record.bookmark is some(saved) {
     match Playback.resume(@playback.round.outfit, saved) {
       some(resumed) => {
@@ -133,6 +135,12 @@ pub fn Go.share(edit self, edit record: Record) {
 // The bookmark is left alone, since a tab that's paused has an older time in its own.
 fn Go.note_clues(self, edit record: Record) {
   if record.goes_ended == @number and record.bookmark is not none { record.clues = @clues }
+}
+
+// A tangle has to be on an overlap that was on screen, and a go that was given up early in its turn
+// has left some unseen.
+pub fn Go.can_skip_turn(self) -> Bool {
+  @playback.round.phase == :ready and @is_practice and @was_turn_seen
 }
 
 pub fn Go.toggle_pause(edit self) { @playback.toggle_pause() }
@@ -259,6 +267,7 @@ pub fn Go.play(edit self, command: Command, edit record: Record) {
   round = copy @playback.round
   @catch_up(record)
   if @playback.round != round { return }
+  if command == :skip_turn and not @can_skip_turn() { return }
   if command == :undress and @clues.rule_out(round.answer) { return }
   before = @playback.bookmark()
   @playback.play(command)

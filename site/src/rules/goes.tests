@@ -282,6 +282,53 @@ test "the turn counts as seen in a round that was saved at the list before there
   expect record == Record { ..Record(1), is_turn_seen: true }
 }
 
+fn after_boarding() -> Record {
+  var record = Record(0)
+  var go = after_the_turn(edit record)
+  hand_in(edit go, right, edit record)
+  run(edit go, edit record)
+  record
+}
+
+test "only practice skips its turn, and only one that has been seen" {
+  (goes_ended, is_turn_seen, may_skip) =
+    each((0, false, false), (0, true, false), (1, false, false), (1, true, true), (2, true, true))
+  saved = Record { ..Record(goes_ended), is_turn_seen }
+  var record = copy saved
+  var go = open(record)
+  expect go.can_skip_turn() == may_skip
+  go.play(:skip_turn, edit record)
+  expect go.playback.round.phase == if may_skip { :arranging } else { :ready }
+  expect open(record).playback == go.playback and (record != saved) == may_skip
+}
+
+test "a tab that still offers the skip can't use it on a first go, once storage is cleared" {
+  var go = open(after_boarding()), record = Record(0)
+  expect go.can_skip_turn()
+  go.play(:skip_turn, edit record)
+  expect go.playback.round.phase == :ready and not go.can_skip_turn() and record == Record(0)
+}
+
+test "a go that skipped its turn earns no stars, even if storage is then cleared" {
+  var record = after_boarding()
+  var go = open(record)
+  go.play(:skip_turn, edit record)
+  if each(false, true) { record = Record(0) }
+  hand_in(edit go, right, edit record)
+  run(edit go, edit record)
+  expect go.playback.round.phase == :boarded and go.stars() is none
+}
+
+test "a tab that hasn't heard of another's turn joins it, and skips nothing" {
+  var record = after_boarding()
+  var late = open(record), first = open(record)
+  first.play(:start_turn, edit record)
+  watch_to(2, edit first, edit record)
+  saved = copy record
+  late.play(:skip_turn, edit record)
+  expect late.playback.round == first.playback.round and record == saved
+}
+
 type Tab = Int where 0 <= it <= 2
 type Frames = Int where 1 <= it <= 40
 type Mistake = Int where 0 <= it <= 2
@@ -290,6 +337,7 @@ type Step =
   | reload
   | hear_other_tabs
   | turn_around
+  | skip_turn
   | watch(Frames)
   | watch_to_the_end
   | got_it
@@ -308,6 +356,8 @@ data Memory {
   frames_shown: List<Int> = [0, 0, 0],
   photo: Int? = none,
   replays: List<List<Garment>> = [],
+  // This alone takes in later goes too.
+  has_been_on_screen: List<Bool> = [false, false, false],
 }
 
 // What Milo's glimpses show, and what the replay of each of the `mistakes` does.
@@ -335,6 +385,10 @@ fn watch_a_frame(edit go: Go, edit record: Record, edit memory: Memory) {
   go.catch_up(record)
   before = copy go.playback.round
   go.tick(250ms, edit record)
+  for round in [before, go.playback.round] {
+    if round.phase == :showing { memory.has_been_on_screen[round.seen.size - 1] = true }
+  }
+
   if before.phase == :showing and not memory.has_ended {
     expect before.seen.size > memory.finished_glimpses
     memory.frames_shown[before.seen.size - 1] += 1
@@ -362,6 +416,15 @@ fn take_step(step: Step, edit go: Go, edit record: Record, edit memory: Memory) 
     :turn_around => {
       go.play(:start_turn, edit record)
       memory.has_begun = true
+    }
+    :skip_turn => {
+      var without = copy go
+      without.catch_up(record)
+      may_skip = without.playback.round.phase == :ready
+        and memory.has_ended
+        and not memory.has_been_on_screen.has(false)
+      go.play(:skip_turn, edit record)
+      expect if may_skip { go.playback.round.phase == :arranging } else { go == without }
     }
     :watch(frames) => for _ in 0..frames { watch_a_frame(edit go, edit record, edit memory) }
     :watch_to_the_end => {
@@ -410,14 +473,18 @@ test "however three tabs are played and reloaded, the first go is kept, fair and
   }
 
   ending: List<(Tab, Step)> = [
-    (0, :reload), (0, :turn_around), (0, :watch_to_the_end), (0, :hand_in(none)),
-    (0, :watch_to_the_end),
+    (0, :reload), (0, :skip_turn), (0, :turn_around), (0, :watch_to_the_end), (0, :hand_in(none)),
+    (0, :watch_to_the_end), (1, :reload), (1, :skip_turn),
   ]
   for (tab, step) in opening + steps + ending {
     if step == :give_up and not may_give_up { continue }
     take_step(step, edit tabs[tab], edit record, edit memory)
     reopened = open(record)
     expect reopened.is_practice == memory.has_ended
+    if tabs.any(go => not go.playback.round.phase.is_watching()) {
+      expect not memory.has_been_on_screen.has(false)
+    }
+
     if memory.has_ended { continue }
     expect reopened.playback.round.phase.is_in_progress() == memory.has_begun
     expect reopened.tangles == memory.wrong_orders

@@ -36,7 +36,8 @@ pub type Round {
   claim is_permutation(@answer, @outfit.hidden)
   claim is_permutation(@wrong_order, @outfit.hidden)
   claim first_tangle(@wrong_order, @outfit.glimpses) is not none
-  // The player is shown every glimpse before they're asked for an answer.
+  // The player is shown every glimpse, in this go or an earlier one, before they're asked for an
+  // answer.
   claim @seen.size <= @outfit.glimpses.size and @seen == @outfit.glimpses[..@seen.size]
   claim @phase.is_watching() or @seen.size == @outfit.glimpses.size
   claim if @phase == :showing { @seen.size > 0 }
@@ -105,7 +106,13 @@ pub fn Round.worn(self) -> List<Garment> {
 }
 
 // `carry_on` ends a phase that runs by the clock.
-pub type Command = start_turn | carry_on | move(from: Size, to: Size) | undress | try_again
+pub type Command =
+  | start_turn
+  | skip_turn
+  | carry_on
+  | move(from: Size, to: Size)
+  | undress
+  | try_again
 
 // The garment that was at `from` is now at `to`, and the others have kept their order.
 spec fn is_moved(before: [Garment], after: [Garment], from: Size, to: Size) -> Bool {
@@ -115,7 +122,7 @@ spec fn is_moved(before: [Garment], after: [Garment], from: Size, to: Size) -> B
     and after[..to] + after[to + 1..] == before[..from] + before[from + 1..]
 }
 
-// The command that ends each phase.
+// The command that ends each phase, if the turn isn't skipped.
 pub spec fn way_out(phase: Phase) -> Command? {
   match phase {
     :ready => :start_turn
@@ -141,15 +148,22 @@ spec fn leads_to(phase: Phase, next: Phase) -> Bool {
 }
 
 pub fn Round.apply(edit self, command: Command) {
+  spec is_skip = old @phase == :ready and command == :skip_turn
+
   // A command that doesn't suit the phase, such as a second click, does nothing.
-  claim if way_out(old @phase) == command {
+  claim if is_skip {
+    identical(self, Round { ..old self, phase: :arranging, seen: @outfit.glimpses })
+  } else if way_out(old @phase) == command {
     leads_to(old @phase, @phase)
   } else {
     identical(self, Round { ..old self, answer: @answer })
   }
 
-  // A glimpse counts as seen only by becoming the close-up.
-  claim @seen == old @seen or (@close_up() is some(glimpse) and @seen == old @seen + [glimpse])
+  // A glimpse counts as seen only by becoming the close-up. `Go.play` allows a skip only if all of
+  // them have done so before.
+  claim is_skip
+    or @seen == old @seen
+    or (@close_up() is some(glimpse) and @seen == old @seen + [glimpse])
 
   // There's no second turn, and no second look at a glimpse during the first.
   claim if @phase == :showing and old @phase != :showing { @seen.size == old @seen.size + 1 }
@@ -177,6 +191,7 @@ pub fn Round.apply(edit self, command: Command) {
 
   match (@phase, command) {
     (:ready, :start_turn) | (:showing, :carry_on) => @phase = :turning
+    (:ready, :skip_turn) => (@phase, @seen) = (:arranging, @outfit.glimpses)
     (:turning, :carry_on) => {
       if @outfit.glimpses.get(@seen.size) is some(glimpse) {
         @seen.push(glimpse)

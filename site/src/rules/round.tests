@@ -27,6 +27,12 @@ test "the hidden order boards, after one step for each garment" (traveler: Trave
   expect round.phase == :boarded
 }
 
+test "skipping the turn gives the same list as watching it" (traveler: Traveler, seed: u32) {
+  var round = Round(pack(traveler, seed))
+  round.apply(:skip_turn)
+  expect round == after_the_turn(traveler, seed)
+}
+
 test "a tangle leads to a replay and another try" {
   var round = after_the_turn(:milo, 1)
   arrange(edit round, [:blouse, :pajamas, :raincoat, :vest])
@@ -48,7 +54,10 @@ test "commands that come at the wrong time do nothing" {
   expect round == fresh
 
   round = after_the_turn(:milo, 1)
-  for command in [Command.start_turn, :carry_on, :move(0, 4), :try_again] { round.apply(command) }
+  for command in [Command.start_turn, :skip_turn, :carry_on, :move(0, 4), :try_again] {
+    round.apply(command)
+  }
+
   expect round == after_the_turn(:milo, 1)
 }
 
