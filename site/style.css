@@ -89,7 +89,8 @@ h1 span { color: white; font-weight: 400; white-space: nowrap }
 
 .turn-heading { display: flex; align-items: center; justify-content: space-between; gap: 0.5rem }
 .photos-left { display: flex; align-items: center; gap: 0.3rem; font-size: 0.85rem; font-weight: 600; white-space: nowrap }
-.panel > .turn-buttons button { gap: 0.25rem; padding-inline: 0.4rem; font-size: 0.9rem }
+.panel > :is(.turn-buttons, .practice-buttons) button { gap: 0.25rem; padding-inline: 0.4rem; font-size: 0.9rem }
+.practice-buttons small { flex: 1; align-self: center; font-size: 0.78rem; line-height: 1.2 }
 
 /* The list's buttons share a row whatever they say, so the list doesn't move under a held garment. */
 .arranging .panel > footer button { padding-inline: 0.5rem; font-size: 0.9rem; line-height: 1.1; white-space: normal }

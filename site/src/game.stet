@@ -20,6 +20,7 @@ pub live round = @go.playback.round
 pub live is_paused = @go.playback.is_paused
 pub live progress = @go.playback.progress()
 pub live can_skip = @go.playback.can_skip()
+pub live can_skip_turn = @go.can_skip_turn()
 pub live tangles = @go.tangles
 pub live clues = @go.clues
 pub live photos_left = @go.photos_left()

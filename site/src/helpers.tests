@@ -149,6 +149,13 @@ pub fn clues(tab: BrowserTab) -> List<Text> {
   })
 }
 
+// Each marked row, from the top down.
+pub fn marks(tab: BrowserTab) -> List<Text> {
+  names = tab.texts(css(".rack li:has(.mark) .swatch"))
+  said = tab.texts(css(".rack .mark"))
+  List.filled_by(names.size, at => "{names[at]}: {said[at]}")
+}
+
 // This tangles at step 6, on the parka over the blouse.
 pub const ednas_mistake = [
   Garment.pajamas,

@@ -1,18 +1,11 @@
 import test_tabs { BrowserTab, css }
 import ./helpers {
-  arrange, chosen_windows, clues, ednas_link, ednas_mistake, hand_in, is_within, milos_link,
+  arrange, chosen_windows, clues, ednas_link, ednas_mistake, hand_in, is_within, marks, milos_link,
   milos_mistake, milos_order, open_game, open_milo, photograph, photos_on_pass, rack, read_pass,
   tangle_and_return, watch_the_turn,
 }
 
 with test_tabs
-
-// Each marked row, from the top down.
-fn marks(tab: BrowserTab) -> List<Text> {
-  names = tab.texts(css(".rack li:has(.mark) .swatch"))
-  said = tab.texts(css(".rack .mark"))
-  List.filled_by(names.size, at => "{names[at]}: {said[at]}")
-}
 
 test "a row that breaks a photo is marked, and the order can't be handed in until it's mended" {
   set_time_limit(120s)

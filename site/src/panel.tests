@@ -215,20 +215,29 @@ test "a newcomer with a small phone can read all three steps" {
 test "the whole introduction is in sight in any window, with the traveler beside it" {
   set_time_limit(480s)
 
-  // Priya's is the longest name, and practice adds a line.
-  (traveler, is_practice) = each(("edna", false), ("priya", true))
+  // Priya's is the longest name, and practice adds a line, and a button or a hint.
+  (traveler, is_practice, can_skip) =
+    each(("edna", false, false), ("priya", true, false), ("priya", true, true))
   tab = open_game("/?traveler={traveler}&outfit=7")
   if is_practice {
-    tab.store(:local, "outfit/{traveler}-7", `{"goes_ended":1,"tangles":0}`)
+    tab.store(
+      :local,
+      "outfit/{traveler}-7",
+      `{"goes_ended":1,"tangles":0,"is_turn_seen":` + "{can_skip}" + `}`,
+    )
   }
 
   expect tab.is_visible("Practice") == is_practice
+    and tab.is_visible("Skip to the list") == can_skip
   for (width, height) in windows {
     tab.resize(width, height)
     window = BoundingBox { x: 0.0, y: 0.0, width: F64(width), height: F64(height) }
     expect is_within(tab.bounding_box(css(".panel")), window)
     expect_readable(tab, "h2")
     expect_readable(tab, ".steps")
+    (panel, footer) = (tab.bounding_box(css(".panel")), tab.bounding_boxes(css("footer > *")))
+    expect footer.all(part => is_within(part, panel))
+    expect if footer is [left, right] { left.x + left.width <= right.x } else { not is_practice }
     stage = tab.bounding_box(css("#stage"))
     expect min(stage.width, stage.height) >= min(window.width, window.height) / 4.0
   }

@@ -33,7 +33,12 @@ pub view Introduction() {
       </li>
     </ol>
   </div>
-  <footer>
+  <footer class.practice-buttons={game.is_practice}>
+    if game.can_skip_turn {
+      <button on.click={game.play(:skip_turn)}>"Skip to the list"</button>
+    } else if game.is_practice {
+      <small class="muted">"Watch it all once, and you can skip next time."</small>
+    }
     <button class="primary" autofocus on.click={game.play(:start_turn)}>
       <Icon name={icons.rotate_cw}/>"Turn around"
     </button>
