@@ -15,7 +15,10 @@ import ./views/watching { Introduction, Watching }
 // No command gets past the clock's rules.
 claim never uses Round.apply except [Playback.play, Playback.tick]
 
-// A round starts partway through only from its saved record.
+// No command gets past the rule about who may skip the turn.
+claim never uses Playback.play except [Go.play]
+
+// A round is resumed only from its saved record.
 claim never uses Round.resume except [Go.catch_up]
 
 // A round is given up only if the player agrees.

@@ -41,6 +41,7 @@ pub type Go {
   claim @number == 0 or @is_practice
   claim @clues.photos.size <= @deal.traveler.photos
   claim are_true(@clues, @playback.round.outfit.glimpses)
+  claim if @playback.round.phase == :ready { @clues == Clues {} }
   // A replay that's on the stage is a clue.
   claim if lesson(@playback.round) is some(replay) { @clues.replays.has(replay) }
 
@@ -49,8 +50,10 @@ pub fn Go.new(deal: Deal, record: Record) -> Go {
   claim if record.goes_ended > 0 { result.is_practice }
   claim if record == Record(0) { not result.is_practice and result.tangles == 0 }
   claim if not result.is_practice { result.tangles == record.tangles }
-  claim if result.playback.round.phase == :ready { result.clues == Clues {} }
   claim learns_fairly(Clues {}, record, result)
+  claim if record.bookmark is none {
+    result.can_skip_turn() == (record.goes_ended > 0 and record.is_turn_seen)
+  }
 
   var go = Go { deal, playback: Playback(Round(pack(deal.traveler, deal.seed))) }
   go.catch_up(record)
@@ -80,6 +83,7 @@ pub fn Go.catch_up(edit self, record: Record) {
   claim if not old @playback.round.phase.is_watching() { identical(@playback, old @playback) }
   claim @has_boarded() == old @has_boarded()
   claim learns_fairly(old @clues, record, self)
+  claim stays_practice(old self, self)
 
   // A tab that plays on as practice keeps its own clues, and gets none from the next go.
   claim if old @playback.round.phase != :ready and record.goes_ended != @number {
@@ -127,6 +131,7 @@ pub fn Go.share(edit self, edit record: Record) {
   claim learns_fairly(old @clues, old record, self)
     and shares_clues(old self, old record, self, record)
   claim record == Record { ..old record, clues: record.clues }
+  claim stays_practice(old self, self)
 
   @catch_up(record)
   @note_clues(edit record)
@@ -164,6 +169,7 @@ pub fn Go.photo_on_offer(self) -> Clue? {
 pub fn Go.take_photo(edit self, edit record: Record) {
   claim shares_clues(old self, old record, self, record)
   claim record == Record { ..old record, clues: record.clues }
+  claim stays_practice(old self, self)
 
   // A new photo is of the glimpse that was on the stage, and is saved if the round is.
   spec was = old @playback.round
@@ -209,6 +215,13 @@ spec fn keeps(before: Record, after: Record) -> Bool {
   before.goes_ended <= after.goes_ended
     and if before.goes_ended == after.goes_ended { before.tangles <= after.tangles }
     and if before.bookmark is not none { after.bookmark is not none }
+}
+
+// A round that's under way as practice never comes to earn stars, whatever happens to its record.
+spec fn stays_practice(before: Go, after: Go) -> Bool {
+  if before.is_practice and before.playback.round.phase != :ready {
+    after.is_practice and after.playback.round.phase != :ready and after.stars() is none
+  }
 }
 
 // The round is in progress, and no tab has ended it.
@@ -263,6 +276,28 @@ pub fn Go.play(edit self, command: Command, edit record: Record) {
       and if is_wrong { record.tangles == @tangles } else { record.tangles <= @tangles }
   }
 
+  claim stays_practice(old self, self) and record.is_turn_seen == old record.is_turn_seen
+
+  // Practice can skip a turn that has been seen, and is then saved at the list as it was dealt.
+  claim if command == :skip_turn and was.phase == :ready and old record.bookmark is none {
+    if old record.goes_ended > 0 and old record.is_turn_seen {
+      @playback.round.phase == :arranging
+        and @playback.round.answer == was.answer
+        and @clues == Clues {}
+        and is_under_way(self, record)
+        and record.bookmark == @playback.bookmark()
+    } else {
+      @playback == old @playback and record == old record
+    }
+  }
+
+  // No command gets a first go past its turn, or a player past glimpses that they've never seen,
+  // unless it's to follow a tab that's there already.
+  claim if was.phase.is_watching() and not @playback.round.phase.is_watching() {
+    (old record.bookmark is some(saved) and saved.progress is not :turn(_, _))
+      or (was.phase == :ready and @is_practice and record.goes_ended > 0 and record.is_turn_seen)
+  }
+
   // A command is meant for what was on the screen, so it's dropped if another tab has moved on.
   round = copy @playback.round
   @catch_up(record)
@@ -299,6 +334,10 @@ pub fn Go.tick(edit self, gap: Duration, edit record: Record) {
     old record.goes_ended == 0 and record.goes_ended > 0 and @tangles >= old record.tangles
   }
 
+  claim stays_practice(old self, self)
+  claim record.is_turn_seen
+    == (old record.is_turn_seen or @playback.round.seen == @playback.round.outfit.glimpses)
+
   @catch_up(record)
   before = @playback.bookmark()
   @playback.tick(gap)
@@ -313,6 +352,8 @@ pub fn Go.tick(edit self, gap: Duration, edit record: Record) {
 pub fn Go.give_up(self, edit record: Record) {
   claim record.goes_ended > @number
   claim if old record.goes_ended > @number { identical(record, old record) }
+  claim record.is_turn_seen == old record.is_turn_seen
+    or (record.is_turn_seen and @playback.round.seen == @playback.round.outfit.glimpses)
 
   if record.goes_ended > @number { return }
 

@@ -85,7 +85,8 @@ fn after(take round: Round, command: Command) -> Round {
   round
 }
 
-// The player can hurry nothing on the clock but a glimpse, and only once they've had time to see it.
+// The player can hurry nothing on the clock but a glimpse, and only once they've had time to see
+// it.
 pub fn Playback.play(edit self, command: Command) {
   spec has_had_a_look = old @round.phase == :showing and old @wait_to_skip == 0s
   claim if command == :carry_on and not has_had_a_look {
