@@ -42,3 +42,25 @@ These follow from README.md or look deliberate, but could hurt a player. I tried
 - **The last glimpse counts as seen from its first frame.** Choose a portrait just as Milo's glimpse 3 begins, so that the question covers its labels, and give up. Practice can then skip, and a tangle says "You saw it in glimpse 3". "Got it" needs 0.8 seconds.
 - **Two wrong orders at the same instant count as one tangle.** That happened five times in five, with two windows pressed by a timer. It's the lost save that README.md warns of, and a person could hardly do it.
 - **Zooming in far doesn't enlarge the text.** In a window of 320 by 180, which is 1280 by 720 at 400%, the base text shrinks to 9 pixels, so it looks as it does at 225%.
+
+## 2027-01-08, a second look, of commit 7f2e2a0
+
+I found no new bug. The code hasn't changed since the review above, so its three bugs are still open. I played the released page in Chromium, and looked where that review didn't:
+
+- **The pictures.** 287 close-ups from 61 outfits, which cover every traveler at every spot. Each label pointed at its own garment.
+- **Long sessions.** Twelve rounds, six to a tab with no reload, half of them with reduced motion. They had 85 tangles, 17 in one round, and each was at the right step and named an overlap from the captions. At 242 points, the stage, list and clues matched what a fresh load drew.
+- **The list.** About 1,500 random drags, taps and bursts of keys, with a second finger, a wheel or a key during a drag. Whenever no row was out of its place, the order on screen was the saved one. Nothing panicked.
+- **Windows and settings.** Seven of Edna's screens in 286 window sizes, with nothing cut off sideways and no button out of the window. Also large text, a minimum font size, forced colors, the names that a screen reader gets, and where the focus goes after giving up.
+- **Odd conditions.** A frozen tab, damaged stars, a refused clipboard, a processor slowed twelve times, and fifteen odd addresses, each with a reload. The slowest of 150 deals loaded in about a tenth of a second.
+
+Touch was emulated, and I used no other browser and no real screen reader.
+
+### For the owner to decide
+
+These follow from README.md or look deliberate, but could hurt a player. I tried each.
+
+- **An outfit that's given up can't be practiced, unless the player has its link.** From the plain address, choose Otto, turn around, and give up. The question says "You could play Otto's outfit again only as practice", but a link is offered only at boarding. The round's own address, `?playing=otto-18731`, then deals a new outfit for Milo. So the outfits that most need practice are the ones that can't be opened again.
+- **A friend can get a different outfit, and not be told.** That `?playing=…` address, copied from the address bar during the round, gave Milo in a browser with nothing saved. `?traveler=milo&outfit=1.`, with a sentence's period caught in it, dealt Milo a random outfit. Both look like any other introduction.
+- **A minimum font size cuts words off.** README.md names this gap. At 20 pixels, in a window of 1280 by 650, the clues and marks lose the ends of their garments' names unless they're scrolled sideways, and the pass loses its count of photos. At 640 by 360, the end of a long sentence about a glimpse needs scrolling too. A larger default text size, of 24 pixels, was fine on a phone.
+- **The notice that stars couldn't be saved covers the buttons.** With full storage at 360 by 640, it hides "New outfit" and "Next", and stays over "Turn around" and "Pause" in the next round, until it's dismissed.
+- **The released site works only at the top of a host.** Served from a folder, site/dist is a blank page. That's Stet's default, and README.md doesn't mention it.
