@@ -217,6 +217,20 @@ spec fn keeps(before: Record, after: Record) -> Bool {
     and if before.bookmark is not none { after.bookmark is not none }
 }
 
+// Once the turn is over, the saved order stays. It may get further in playing out, but it never
+// goes back, and one that's at the list stays there.
+spec fn keeps_order(before: Record, after: Record) -> Bool {
+  saved = before.bookmark else return true
+  if after.goes_ended > before.goes_ended or saved.progress is :turn(_, _) { return true }
+  after.bookmark is some(kept)
+    and kept.answer == saved.answer
+    and match (saved.progress, kept.progress) {
+      (:handed_in(removed), :handed_in(further)) => removed <= further
+      (:handed_in(_) | :replay, :replay) | (:replay | :list, :list) => true
+      else => false
+    }
+}
+
 // A round that's under way as practice never comes to earn stars, whatever happens to its record.
 spec fn stays_practice(before: Go, after: Go) -> Bool {
   if before.is_practice and before.playback.round.phase != :ready {
@@ -276,6 +290,16 @@ pub fn Go.play(edit self, command: Command, edit record: Record) {
       and if is_wrong { record.tangles == @tangles } else { record.tangles <= @tangles }
   }
 
+  // Only a move or a hand-in replaces the saved order. Each does, except that a move gives way to
+  // an order that has yet to play out.
+  claim if was.phase != :arranging or @playback.round == was {
+    keeps_order(old record, record)
+  } else if is_under_way(old self, old record) {
+    is_waiting = old record.bookmark is some(saved) and saved.progress is :handed_in(_)
+    record.bookmark
+      == if is_waiting and command != :undress { old record.bookmark } else { @playback.bookmark() }
+  }
+
   claim stays_practice(old self, self) and record.is_turn_seen == old record.is_turn_seen
 
   // Practice can skip a turn that has been seen, and is then saved at the list as it was dealt.
@@ -333,6 +357,9 @@ pub fn Go.tick(edit self, gap: Duration, edit record: Record) {
   claim if @stars() is not none and not old @has_boarded() {
     old record.goes_ended == 0 and record.goes_ended > 0 and @tangles >= old record.tangles
   }
+
+  // A tab that's only looked at never replaces an order.
+  claim keeps_order(old record, record)
 
   claim stays_practice(old self, self)
   claim record.is_turn_seen

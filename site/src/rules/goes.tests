@@ -343,15 +343,21 @@ type Step =
   | got_it
   | pause
   | move
+  | fix_my_order
   | photo
   | hand_in(mistake: Mistake?)
   | give_up
+
+// What has become of the order that was last moved or handed in.
+type Fate = listed | waiting | played_out
 
 // What the player knows of their first go, with no regard to how it's kept.
 data Memory {
   has_begun: Bool = false,
   has_ended: Bool = false,
   wrong_orders: Int = 0,
+  order: List<Garment> = [:pajamas, :raincoat, :blouse, :vest],
+  fate: Fate = :listed,
   finished_glimpses: Int = 0,
   frames_shown: List<Int> = [0, 0, 0],
   photo: Int? = none,
@@ -377,6 +383,10 @@ fn Memory.forbids(self, order: [Garment]) -> Bool {
   @stacks().any(stack => order.filter(garment => stack.has(garment)) != stack)
 }
 
+fn Memory.move_to(edit self, order: [Garment]) {
+  if @fate != :waiting { (@order, @fate) = (order.list(), :listed) }
+}
+
 fn stacks_of(go: Go) -> List<List<Garment>> {
   (go.clues.photos + go.clues.replays).map(clue => clue.glimpse.layers)
 }
@@ -400,6 +410,10 @@ fn watch_a_frame(edit go: Go, edit record: Record, edit memory: Memory) {
     if not memory.replays.has(lessons[mistake].list()) {
       memory.replays.push(lessons[mistake].list())
     }
+  }
+
+  if go.playback.round.phase == :replay and before.answer == memory.order {
+    if memory.fate == :waiting { memory.fate = :played_out }
   }
 
   if before.phase != :boarded and go.playback.round.phase == :boarded {
@@ -436,7 +450,11 @@ fn take_step(step: Step, edit go: Go, edit record: Record, edit memory: Memory) 
       if phase == :showing and go.playback.round.phase == :turning { memory.finished_glimpses += 1 }
     }
     :pause => go.toggle_pause()
-    :move => go.play(:move(0, 3), edit record)
+    :move => {
+      go.play(:move(0, 3), edit record)
+      if phase == :arranging { memory.move_to(go.playback.round.answer) }
+    }
+    :fix_my_order => go.play(:try_again, edit record)
     :photo => {
       number = go.playback.round.seen.size
       go.take_photo(edit record)
@@ -446,10 +464,13 @@ fn take_step(step: Step, edit go: Go, edit record: Record, edit memory: Memory) 
     }
     :hand_in(mistake) => if phase is :arranging | :replay {
       order = mistake.map(at => mistakes[at]) else right
+      if go.playback.round.answer != order { memory.move_to(order) }
       hand_in(edit go, order, edit record)
       if memory.has_ended { return }
       expect (go.playback.round.phase == :arranging) == memory.forbids(order)
-      if mistake is not none and not memory.forbids(order) { memory.wrong_orders += 1 }
+      if memory.forbids(order) { return }
+      (memory.order, memory.fate) = (order.list(), :waiting)
+      if mistake is not none { memory.wrong_orders += 1 }
     }
     :give_up => if phase.is_in_progress() {
       go.give_up(edit record)
@@ -488,6 +509,13 @@ test "however three tabs are played and reloaded, the first go is kept, fair and
     if memory.has_ended { continue }
     expect reopened.playback.round.phase.is_in_progress() == memory.has_begun
     expect reopened.tangles == memory.wrong_orders
+    expect reopened.playback.round.answer == memory.order
+    expect match reopened.playback.round.phase {
+      :undressing | :tangled => memory.fate == :waiting
+      :replay => memory.fate == :played_out
+      else => memory.fate != :waiting
+    }
+
     expect stacks_of(reopened) == memory.stacks()
     expect tabs.all(go => stacks_of(go).all(stack => memory.stacks().has(stack)))
     if tabs.any(go => not go.playback.round.phase.is_watching()) {
