@@ -15,11 +15,19 @@ pub fn Bookmark.is_behind(self, other: Bookmark) -> Bool {
   }
 }
 
-// An order that's handed in stays saved until it has played out, or another is handed in.
-pub fn Bookmark.outranks(self, later: Bookmark) -> Bool {
-  match (@progress, later.progress) {
-    (:handed_in(_), :list) => true
-    (:handed_in(_), :replay) => @answer != later.answer
+// What has brought a tab to a bookmark. The clock only carries a round on, and so does any command
+// that gives no new order.
+pub type Cause = move | hand_in | carrying_on
+
+// Whether this takes the saved bookmark's place. The newest order does, except that a move gives way
+// to an order that has yet to play out. A tab that only carries on may have an older order, or be
+// late in playing out the saved one.
+pub fn Bookmark.replaces(self, saved: Bookmark, cause: Cause) -> Bool {
+  match (cause, saved.progress, @progress) {
+    (:hand_in, _, _) | (_, :turn(_, _), _) => true
+    (:move, :list | :replay, _) => true
+    (_, :handed_in(removed), :handed_in(further)) => @answer == saved.answer and removed < further
+    (_, :handed_in(_), :replay) | (_, :replay, :list) => @answer == saved.answer
     else => false
   }
 }

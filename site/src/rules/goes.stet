@@ -1,6 +1,6 @@
 // A tab's go at an outfit, and the record that it shares with every other go at that outfit.
 import json { Json }
-import ./bookmarks { Bookmark }
+import ./bookmarks { Bookmark, Cause }
 import ./clues { Clue, Clues, are_true, breaks_a_clue, includes, lesson }
 import ./garments { Garment }
 import ./judge { first_tangle, is_consistent }
@@ -330,11 +330,15 @@ pub fn Go.play(edit self, command: Command, edit record: Record) {
   if command == :undress and @clues.rule_out(round.answer) { return }
   before = @playback.bookmark()
   @playback.play(command)
+  cause: Cause = match (round.phase, command) {
+    (:arranging, :move(_, _)) => :move
+    (:arranging, :undress) => :hand_in
+    else => :carrying_on
+  }
 
   // An order that's handed in stands, so its tangle is counted now, before a reload can dodge it.
-  is_handed_in = round.phase == :arranging and command == :undress
-  if is_handed_in and first_tangle(round.answer, round.seen) is not none { @tangles += 1 }
-  if @playback.bookmark() != before { @note(edit record) }
+  if cause == :hand_in and first_tangle(round.answer, round.seen) is not none { @tangles += 1 }
+  if @playback.bookmark() != before { @note(cause, edit record) }
 }
 
 pub fn Go.tick(edit self, gap: Duration, edit record: Record) {
@@ -372,7 +376,7 @@ pub fn Go.tick(edit self, gap: Duration, edit record: Record) {
 
   // This waits for a frame, since a hidden tab gets to each glimpse without showing it.
   if @playback.round.is_turn_seen() { record.is_turn_seen = true }
-  if @playback.bookmark() != before { @note(edit record) }
+  if @playback.bookmark() != before { @note(:carrying_on, edit record) }
 }
 
 // If another tab has ended this go already, the one after it is left alone.
@@ -389,11 +393,11 @@ pub fn Go.give_up(self, edit record: Record) {
   record.end_go(@number)
 }
 
-fn Go.note(self, edit record: Record) {
+fn Go.note(self, cause: Cause, edit record: Record) {
   if record.goes_ended > @number { return }
   mine = @playback.bookmark() else return record.end_go(@number)
   bookmark = match record.bookmark {
-    some(saved) if record.goes_ended == @number and saved.outranks(mine) => copy saved
+    some(saved) if record.goes_ended == @number and not mine.replaces(saved, cause) => copy saved
     else => mine
   }
 
