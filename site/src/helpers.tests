@@ -69,6 +69,16 @@ pub fn arrange(tab: BrowserTab, order: [Garment]) {
   expect rack(tab) == order.map(garment => "{garment.label}")
 }
 
+// Moves the top row down a place, and gives the list.
+pub fn move_a_row(tab: BrowserTab) -> List<Text> {
+  before = rack(tab)
+  tab.press_in(css(".rack li:first-child button"), "space")
+  tab.press("down")
+  tab.press("space")
+  expect rack(tab)[1] == before[0]
+  rack(tab)
+}
+
 pub fn hand_in(tab: BrowserTab, order: [Garment]) {
   arrange(tab, order)
   tab.click("Undress in this order")

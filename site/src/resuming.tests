@@ -1,6 +1,6 @@
-import test_tabs { BrowserTab, css, wait }
+import test_tabs { css, wait }
 import ./helpers {
-  arrange, hand_in, heading, labels, milos_mistake, milos_order, open_game, open_milo, rack,
+  arrange, hand_in, heading, labels, milos_mistake, milos_order, move_a_row, open_game, open_milo, rack,
   read_pass, wait_for, wait_for_replay, watch_the_turn,
 }
 
@@ -104,16 +104,6 @@ test "a saved round that can't be read starts again as practice, and the stars a
   tab.reload()
   hand_in(tab, milos_order)
   expect read_pass(tab) == ["Practice", "0"] and tab.is_visible("Milo, 4 layers, 1 of 3 stars")
-}
-
-// Moves the top row down a place, and gives the list.
-fn move_a_row(tab: BrowserTab) -> List<Text> {
-  before = rack(tab)
-  tab.press_in(css(".rack li:first-child button"), "space")
-  tab.press("down")
-  tab.press("space")
-  expect rack(tab)[1] == before[0]
-  rack(tab)
 }
 
 test "the plain address returns to the round played last, though a link was opened since" {

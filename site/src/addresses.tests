@@ -1,0 +1,68 @@
+// Which outfit an address opens.
+import test_tabs { BrowserTab }
+import ./helpers { hand_in, heading, move_a_row, open_game, rack, wait_for, watch_the_turn }
+import ./rules/garments { Garment }
+import ./rules/packing { Deal, pack }
+import ./rules/travelers { Traveler }
+
+with test_tabs
+
+fn expect_introduction(tab: BrowserTab, traveler: Traveler, is_practice: Bool = false) {
+  expect heading(tab) == "{traveler.first_name} is wearing the whole suitcase."
+  expect tab.is_visible("Practice") == is_practice
+}
+
+test "a tab that plays on as practice keeps its outfit at a reload" {
+  set_time_limit(120s)
+  first = open_game("/")
+  watch_the_turn(first)
+  as_dealt = rack(first)
+  second = open_game("/")
+  second.click("New outfit")
+  second.click("Give up")
+  expect move_a_row(first) != as_dealt
+  first.reload()
+  expect_introduction(first, :milo, is_practice: true)
+  first.click("Skip to the list")
+  expect rack(first) == as_dealt
+}
+
+test "a round's address gives a friend its outfit, and then gives it as practice" {
+  set_time_limit(120s)
+  address = each("/?playing=otto-18731", "/?traveler=otto&outfit=18731")
+  as_dealt = [Garment.parka, :blazer, :sweater, :blouse, :turtleneck, :pajamas, :shawl]
+  tab = open_game(address)
+  expect_introduction(tab, :otto)
+  watch_the_turn(tab)
+  expect rack(tab) == as_dealt.map(garment => "{garment.label}")
+  tab.click("New outfit")
+  tab.click("Give up")
+  tab.visit(address)
+  expect_introduction(tab, :otto, is_practice: true)
+  tab.click("Skip to the list")
+  expect rack(tab) == as_dealt.map(garment => "{garment.label}")
+}
+
+// Plays a round that wasn't opened by a link, whose outfit is in the address once it has begun.
+fn board_any_outfit(tab: BrowserTab) {
+  watch_the_turn(tab)
+  address = tab.address()
+  name = address.cut_text("playing=").1 else panic("{address} names no round")
+  deal = Deal.from_name(name.cut('&').0) else panic("{name} isn't an outfit")
+  hand_in(tab, pack(deal.traveler, deal.seed).outfit.hidden)
+  wait_for(tab, "Cleared to board!")
+}
+
+test "a reload at the pass deals by the traveler or the number that the tab was opened with" {
+  set_time_limit(180s)
+  (address, next) =
+    each(("/?playing=milo-1", Traveler.priya), ("/?outfit=3", :priya), ("/?traveler=milo", :milo))
+  tab = open_game(address)
+  board_any_outfit(tab)
+  tab.reload()
+  expect_introduction(tab, next)
+  if address == "/?outfit=3" {
+    watch_the_turn(tab)
+    expect rack(tab) == pack(:priya, 3).rack.map(garment => "{garment.label}")
+  }
+}
