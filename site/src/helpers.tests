@@ -2,6 +2,7 @@
 import test_tabs { BoundingBox, BrowserTab, becomes_true, css, open_tab }
 import ./art/shape { Point }
 import ./rules/garments { Garment }
+import ./rules/travelers { Traveler }
 
 // Phones both ways up, larger screens, and windows that are just past a breakpoint in style.css.
 pub const chosen_windows = [
@@ -37,6 +38,11 @@ pub fn wait_for(tab: BrowserTab, title: Str) {
 }
 
 pub fn labels(tab: BrowserTab) -> List<Text> { tab.texts(css(".label text")) }
+
+// Presses a traveler's portrait.
+pub fn choose(tab: BrowserTab, traveler: Traveler) {
+  tab.click(css(".queue button:nth-child({Int(traveler) + 1})"))
+}
 
 pub fn watch_the_turn(tab: BrowserTab) {
   tab.click("Turn around")
