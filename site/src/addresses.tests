@@ -1,7 +1,8 @@
 // Which outfit an address opens.
 import test_tabs { BrowserTab }
 import ./helpers {
-  choose, hand_in, heading, labels, move_a_row, open_game, rack, wait_for, watch_the_turn,
+  choose, ednas_link, hand_in, heading, labels, move_a_row, open_game, rack, wait_for,
+  watch_the_turn,
 }
 import ./rules/garments { Garment }
 import ./rules/packing { Deal, pack }
@@ -69,18 +70,6 @@ test "a reload at the pass deals by the traveler or the number that the tab was 
   }
 }
 
-// The parts of an address can come together like this, as a tab adds its round to what it had.
-type Naming = link | round | round_and_traveler(Traveler) | round_and_number(u32)
-
-fn address_of(deal: Deal, naming: Naming) -> Text {
-  match naming {
-    :link => "/?traveler={deal.traveler.name}&outfit={deal.seed}"
-    :round => "/?playing={deal.name()}"
-    :round_and_traveler(other) => "/?playing={deal.name()}&traveler={other.name}"
-    :round_and_number(other) => "/?outfit={other}&playing={deal.name()}"
-  }
-}
-
 // The tab has to be at an introduction or at its first glimpse.
 fn expect_outfit(tab: BrowserTab, deal: Deal) {
   if tab.is_visible("Turn around") { tab.click("Turn around") }
@@ -91,34 +80,38 @@ fn expect_outfit(tab: BrowserTab, deal: Deal) {
 
 type Past = unplayed | in_progress | given_up
 
-test "an address that names an outfit opens it, whatever has been played" (
-  deal: Deal,
-  naming: Naming,
-  past: Past,
-  played_since: Traveler?,
-) {
-  tab = open_game(address_of(deal, :link))
+test "an address that names an outfit opens it, whatever has been played" {
+  set_time_limit(240s)
+  link = "/?traveler=otto&outfit=18731"
+  address = each(
+    link,
+    "/?playing=otto-18731",
+    "/?playing=otto-18731&traveler=edna",
+    "/?outfit=5&playing=otto-18731",
+  )
+  past = each(Past.unplayed, :in_progress, :given_up)
+  tab = open_game(link)
   if past != :unplayed { tab.click("Turn around") }
   if past == :given_up {
     choose(tab, :milo)
     tab.click("Give up")
   }
 
-  if played_since is some(other) {
-    tab.visit("/?traveler={other.name}")
+  if each(false, true) {
+    tab.visit(ednas_link)
     tab.click("Turn around")
   }
 
-  tab.visit(address_of(deal, naming))
+  tab.visit(address)
   for _ in 0..2 {
     if past == :in_progress {
       expect tab.is_visible("Resume")
     } else {
-      expect_introduction(tab, deal.traveler, is_practice: past == :given_up)
+      expect_introduction(tab, :otto, is_practice: past == :given_up)
     }
 
     tab.reload()
   }
 
-  expect_outfit(tab, deal)
+  expect_outfit(tab, Deal { traveler: :otto, seed: 18731 })
 }

@@ -2,6 +2,7 @@
 import router
 import storage
 import widgets/dialog
+import ./rules/addresses { Address }
 import ./rules/goes { Go, Record }
 import ./rules/packing { Deal }
 import ./rules/round { Command }
@@ -12,7 +13,7 @@ import ./saves
 live saved_scores = storage.slot("scores", Scores {})
 pub live scores = @saved_scores.value
 
-var go = open_address(@scores.next_in_line())
+var go = open_address(address(), @scores.next_in_line())
 
 pub live deal = @go.deal
 pub live traveler = @deal.traveler
@@ -31,15 +32,8 @@ pub live stars = @go.stars()
 live other_tabs =
   storage.watch("outfit/", on.outside_change: with_record((edit record) => @go.share(edit record)))
 
-fn linked_traveler() -> Traveler? { Traveler.from_name(try router.query("traveler")) }
-
-fn linked_seed() -> u32? {
-  digits = try router.query("outfit")
-  u32.of(try digits.to_int())
-}
-
-fn linked_deal() -> Deal? {
-  Deal { traveler: try linked_traveler(), seed: try linked_seed() }
+fn address() -> Address {
+  Address.read(router.query("traveler"), router.query("outfit"), router.query("playing"))
 }
 
 fn open(chosen: Deal) -> Go { Go(chosen, saves.load(chosen)) }
@@ -49,24 +43,25 @@ fn resume(chosen: Deal?) -> Go? {
   if found.playback.round.phase.is_in_progress() { found } else { none }
 }
 
-fn open_address(next_in_line: Traveler) -> Go {
-  if linked_deal() is some(linked) { return open(linked) }
-  if resume(Deal.from_name(router.query("playing") else "")) is some(own) { return own }
-  is_plain = linked_traveler() is none and linked_seed() is none
+fn open_address(asked: Address, next_in_line: Traveler) -> Go {
+  if asked.deal() is some(named) { return open(named) }
+  is_plain = asked.traveler is none and asked.seed is none
   if is_plain and resume(saves.last_played()) is some(last) { return last }
 
-  chosen = linked_traveler() else next_in_line
-  seed = linked_seed() else return open(saves.new_deal(chosen))
+  chosen = asked.traveler else next_in_line
+  seed = asked.seed else return open(saves.new_deal(chosen))
   open(Deal { traveler: chosen, seed })
 }
 
-// A reload has to return to this tab's round, even if another tab's was played since.
-task name_round_in_address {
-  run while @round.phase.is_in_progress()
+fn name_in_address(playing: Deal?) { router.replace(Address { ..address(), playing }.href()) }
 
-  if linked_deal() is none {
-    router.replace(router.with_current_query("./?playing={@deal.name()}"))
-  }
+// A reload has to return to this tab's round, even if another tab's was played since. After
+// boarding it has to move on, so the address stops naming the round.
+task name_round_in_address {
+  run while @round.phase != :ready
+  restart on @round.phase == :boarded
+
+  name_in_address(if @round.phase == :boarded { none } else { @deal })
 }
 
 // Brings a traveler to the gate in a new outfit.

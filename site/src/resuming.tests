@@ -1,7 +1,7 @@
 import test_tabs { css, wait }
 import ./helpers {
-  arrange, hand_in, heading, labels, milos_mistake, milos_order, move_a_row, open_game, open_milo, rack,
-  read_pass, wait_for, wait_for_replay, watch_the_turn,
+  arrange, hand_in, heading, labels, milos_mistake, milos_order, move_a_row, open_game, open_milo,
+  rack, read_pass, wait_for, wait_for_replay, watch_the_turn,
 }
 
 with test_tabs
