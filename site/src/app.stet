@@ -4,6 +4,7 @@ import ./game
 import ./rules/goes { Go }
 import ./rules/playback { Playback }
 import ./rules/round { Round }
+import ./saves
 import ./views/arranging { Arranging, Undressing }
 import ./views/boarding { Boarding }
 import ./views/clues { ClueBoard }
@@ -20,6 +21,9 @@ claim never uses Playback.play except [Go.play]
 
 // A round is resumed only from its saved record.
 claim never uses Round.resume except [Go.catch_up]
+
+// Only a press or a move makes a round the one played last.
+claim never uses saves.mark_played except [game.play, game.take_photo, game.toggle_pause, game.call_up]
 
 // A round is given up only if the player agrees.
 claim before Go.give_up(_, _) { dialog.confirm returned true }

@@ -112,6 +112,9 @@ task run_clock {
   // The clock stands still while the question about giving up covers the stage.
   run while @go.playback.needs_frames() and not call_up.running
 
+  // The clock can't get around the claim in app.stet by making a press of its own.
+  claim never uses saves.mark_played
+
   var last_frame = await Window.next_frame()
   loop {
     now = await Window.next_frame()
