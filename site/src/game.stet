@@ -78,7 +78,7 @@ pub action call_up(next: Traveler) {
       is_destructive: true,
     )
     if not is_agreed { return }
-    with_record((edit record) => @go.give_up(edit record))
+    press((edit record) => @go.give_up(edit record))
   }
 
   @go = open(saves.new_deal(next))
@@ -98,11 +98,20 @@ fn with_record(step: fn(edit Record)) {
   if record != before { saves.save(@deal, record) }
 }
 
-pub fn play(command: Command) { with_record((edit record) => @go.play(command, edit record)) }
+// A step of the player's own makes this the round played last, unless it does nothing, or another
+// tab has ended the round and left none to return to.
+fn press(step: fn(edit Record)) {
+  (was, saved) = (copy @go, saves.load(@deal))
+  with_record(step)
+  has_changed = @go != was or saves.load(@deal) != saved
+  if has_changed and not @go.is_ended_in(saved) { saves.mark_played(@deal) }
+}
 
-pub fn take_photo() { with_record((edit record) => @go.take_photo(edit record)) }
+pub fn play(command: Command) { press((edit record) => @go.play(command, edit record)) }
 
-pub fn toggle_pause() { @go.toggle_pause() }
+pub fn take_photo() { press((edit record) => @go.take_photo(edit record)) }
+
+pub fn toggle_pause() { press((edit _) => @go.toggle_pause()) }
 
 fn save_score(boarded: Traveler, earned: Int) {
   @saved_scores.change(it => it.record(boarded, earned))

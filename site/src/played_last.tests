@@ -1,6 +1,9 @@
 // Which round the plain address returns to.
-import test_tabs { css, wait }
-import ./helpers { heading, milos_link, open_milo, rack, wait_for, watch_the_turn }
+import test_tabs { wait }
+import ./helpers {
+  choose, ednas_link, hand_in, heading, milos_link, milos_mistake, milos_order, move_a_row,
+  open_game, open_milo, rack, read_pass, wait_for, wait_for_replay, watch_the_turn,
+}
 import ./rules/garments { Garment }
 
 with test_tabs
@@ -30,4 +33,74 @@ test "a paused round that's only looked at leaves the plain address alone, until
   milos_list = rack(tab)
   tab.visit("/")
   expect rack(tab) == milos_list and milos_list.size == 4
+}
+
+// Starts Edna's round in a tab of its own.
+fn play_edna() {
+  tab = open_game(ednas_link)
+  tab.click("Turn around")
+  tab.close()
+}
+
+fn plain_address_gives() -> Text {
+  tab = open_game("/")
+  title = heading(tab)
+  tab.close()
+  title
+}
+
+const ednas_round = "Glimpse 1 of 7"
+
+test "no clock makes a round the one played last, in the turn, at a tangle or at boarding" {
+  set_time_limit(120s)
+  tab = open_milo()
+  tab.click("Turn around")
+  play_edna()
+  wait_for(tab, "What comes off first?")
+  expect plain_address_gives() == ednas_round
+
+  for order in [milos_mistake, milos_order] {
+    hand_in(tab, order)
+    tab.hide()
+    edna = open_game(ednas_link)
+    edna.click("Resume")
+    edna.close()
+    tab.show()
+    if order == milos_order { expect read_pass(tab) == ["★★☆", "1"] } else { wait_for_replay(tab) }
+    expect plain_address_gives() == ednas_round
+    if order != milos_order { tab.click("Fix my order") }
+  }
+}
+
+test "each press in the turn makes its round the one played last, unless it does nothing" {
+  (button, is_too_soon, title) = each(
+    ("Resume", false, "Glimpse 1 of 3"),
+    ("Take a photo", false, "Glimpse 1 of 3"),
+    ("Got it", false, "Glimpse 2 of 3"),
+    ("Got it", true, "Glimpse 1 of 7"),
+  )
+  tab = open_milo()
+  tab.click("Turn around")
+  play_edna()
+  tab.reload()
+  if not is_too_soon { wait(2s) }
+  tab.press_in(button, "enter")
+  tab.close()
+  expect plain_address_gives() == title
+}
+
+test "a move makes its round the one played last, unless another tab has ended that round" {
+  set_time_limit(120s)
+  is_ended = each(false, true)
+  tab = open_milo()
+  watch_the_turn(tab)
+  if is_ended {
+    other = open_milo()
+    choose(other, :otto)
+    other.click("Give up")
+  }
+
+  play_edna()
+  _ = move_a_row(tab)
+  expect plain_address_gives() == if is_ended { ednas_round } else { "What comes off first?" }
 }

@@ -28,7 +28,4 @@ pub fn last_played() -> Deal? { Deal.from_name(try Storage.get(:local, last_play
 pub fn mark_played(deal: Deal) { _ = Storage.set(:local, last_played_key, deal.name()) }
 
 // If the browser can't save, the go carries on from what this tab knows.
-pub fn save(deal: Deal, record: Record) {
-  _ = Storage.set(:local, key(deal), json.encode(record))
-  mark_played(deal)
-}
+pub fn save(deal: Deal, record: Record) { _ = Storage.set(:local, key(deal), json.encode(record)) }

@@ -62,6 +62,8 @@ pub fn Go.new(deal: Deal, record: Record) -> Go {
 
 fn Go.has_boarded(self) -> Bool { @playback.round.phase == :boarded }
 
+pub fn Go.is_ended_in(self, record: Record) -> Bool { record.goes_ended > @number }
+
 // The stars that have been earned.
 pub fn Go.stars(self) -> Int? {
   claim (result is not none) == (@playback.round.phase == :boarded and not @is_practice)
@@ -92,7 +94,7 @@ pub fn Go.catch_up(edit self, record: Record) {
 
   if @has_boarded() { return }
   if @playback.round.phase == :ready { return @join(record) }
-  if record.goes_ended > @number { @is_practice = true }
+  if @is_ended_in(record) { @is_practice = true }
   if record.goes_ended != @number { return }
 
   @tangles = max(@tangles, record.tangles)
@@ -386,7 +388,7 @@ pub fn Go.give_up(self, edit record: Record) {
   claim record.is_turn_seen == old record.is_turn_seen
     or (record.is_turn_seen and @playback.round.seen == @playback.round.outfit.glimpses)
 
-  if record.goes_ended > @number { return }
+  if @is_ended_in(record) { return }
 
   // A round that was saved before there was skipping can be past its turn, and have had no frame.
   if not @playback.round.phase.is_watching() { record.is_turn_seen = true }
@@ -394,7 +396,7 @@ pub fn Go.give_up(self, edit record: Record) {
 }
 
 fn Go.note(self, cause: Cause, edit record: Record) {
-  if record.goes_ended > @number { return }
+  if @is_ended_in(record) { return }
   mine = @playback.bookmark() else return record.end_go(@number)
   bookmark = match record.bookmark {
     some(saved) if record.goes_ended == @number and not mine.replaces(saved, cause) => copy saved
