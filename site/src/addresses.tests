@@ -1,19 +1,14 @@
 // Which outfit an address opens.
 import test_tabs { BrowserTab }
 import ./helpers {
-  choose, ednas_link, hand_in, heading, labels, move_a_row, open_game, rack, wait_for,
-  watch_the_turn,
+  board_any_outfit, choose, ednas_link, expect_introduction, heading, labels, move_a_row, open_game,
+  rack, wait_for, watch_the_turn,
 }
 import ./rules/garments { Garment }
 import ./rules/packing { Deal, pack }
 import ./rules/travelers { Traveler }
 
 with test_tabs
-
-fn expect_introduction(tab: BrowserTab, traveler: Traveler, is_practice: Bool = false) {
-  expect heading(tab) == "{traveler.first_name} is wearing the whole suitcase."
-  expect tab.is_visible("Practice") == is_practice
-}
 
 test "a tab that plays on as practice keeps its outfit at a reload" {
   set_time_limit(120s)
@@ -44,16 +39,6 @@ test "a round's address gives a friend its outfit, and then gives it as practice
   expect_introduction(tab, :otto, is_practice: true)
   tab.click("Skip to the list")
   expect rack(tab) == as_dealt.map(garment => "{garment.label}")
-}
-
-// Plays a round that wasn't opened by a link, whose outfit is in the address once it has begun.
-fn board_any_outfit(tab: BrowserTab) {
-  watch_the_turn(tab)
-  address = tab.address()
-  name = address.cut_text("playing=").1 else panic("{address} names no round")
-  deal = Deal.from_name(name.cut('&').0) else panic("{name} isn't an outfit")
-  hand_in(tab, pack(deal.traveler, deal.seed).outfit.hidden)
-  wait_for(tab, "Cleared to board!")
 }
 
 test "a reload at the pass deals by the traveler or the number that the tab was opened with" {

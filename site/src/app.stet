@@ -23,7 +23,12 @@ claim never uses Playback.play except [Go.play]
 claim never uses Round.resume except [Go.catch_up]
 
 // Only a press or a move makes a round the one played last.
-claim never uses saves.mark_played except [game.play, game.take_photo, game.toggle_pause, game.call_up]
+claim never uses saves.mark_played except [
+  game.play,
+  game.take_photo,
+  game.toggle_pause,
+  game.call_up,
+]
 
 // A round is given up only if the player agrees.
 claim before Go.give_up(_, _) { dialog.confirm returned true }

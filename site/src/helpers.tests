@@ -2,6 +2,7 @@
 import test_tabs { BoundingBox, BrowserTab, becomes_true, css, open_tab }
 import ./art/shape { Point }
 import ./rules/garments { Garment }
+import ./rules/packing { Deal, pack }
 import ./rules/travelers { Traveler }
 
 // Phones both ways up, larger screens, and windows that are just past a breakpoint in style.css.
@@ -35,6 +36,11 @@ pub fn heading(tab: BrowserTab) -> Text { tab.texts(css("h2")).join("|") }
 
 pub fn wait_for(tab: BrowserTab, title: Str) {
   expect becomes_true(2m, () => heading(tab) == title)
+}
+
+pub fn expect_introduction(tab: BrowserTab, traveler: Traveler, is_practice: Bool = false) {
+  expect heading(tab) == "{traveler.first_name} is wearing the whole suitcase."
+  expect tab.is_visible("Practice") == is_practice
 }
 
 pub fn labels(tab: BrowserTab) -> List<Text> { tab.texts(css(".label text")) }
@@ -107,6 +113,16 @@ pub fn photos_on_pass(tab: BrowserTab) -> List<Text> {
 pub fn board(tab: BrowserTab, order: [Garment]) {
   watch_the_turn(tab)
   hand_in(tab, order)
+  wait_for(tab, "Cleared to board!")
+}
+
+// Plays a round that wasn't opened by a link, whose outfit is in the address once it has begun.
+pub fn board_any_outfit(tab: BrowserTab) {
+  watch_the_turn(tab)
+  address = tab.address()
+  name = address.cut_text("playing=").1 else panic("{address} names no round")
+  deal = Deal.from_name(name.cut('&').0) else panic("{name} isn't an outfit")
+  hand_in(tab, pack(deal.traveler, deal.seed).outfit.hidden)
   wait_for(tab, "Cleared to board!")
 }
 

@@ -19,9 +19,9 @@ pub fn Bookmark.is_behind(self, other: Bookmark) -> Bool {
 // that gives no new order.
 pub type Cause = move | hand_in | carrying_on
 
-// Whether this takes the saved bookmark's place. The newest order does, except that a move gives way
-// to an order that has yet to play out. A tab that only carries on may have an older order, or be
-// late in playing out the saved one.
+// Whether this takes the saved bookmark's place. The newest order does, except that a move gives
+// way to an order that has yet to play out. A tab that only carries on may have an older order, or
+// be late in playing out the saved one.
 pub fn Bookmark.replaces(self, saved: Bookmark, cause: Cause) -> Bool {
   match (cause, saved.progress, @progress) {
     (:hand_in, _, _) | (_, :turn(_, _), _) => true
