@@ -64,11 +64,11 @@ task name_round_in_address {
   name_in_address(if @round.phase == :boarded { none } else { @deal })
 }
 
-// Brings a traveler to the gate in a new outfit.
+// Brings a traveler to the gate in a new outfit, and names it in the address for a reload to find.
 pub action call_up(next: Traveler) {
   skip if running
 
-  if @round.phase == :ready and next == @traveler { return }
+  if @round.phase == :ready and next == @traveler { return name_in_address(@deal) }
   if @round.phase.is_in_progress() {
     is_agreed = await dialog.confirm(
       "Give up this round?",
@@ -81,12 +81,12 @@ pub action call_up(next: Traveler) {
     press((edit record) => @go.give_up(edit record))
   }
 
+  // An address that asks for just a traveler keeps them through its first round, for a reload at
+  // the pass.
+  keeps_traveler = @round.phase == :ready and router.query("outfit") is none
+  asked_for = if keeps_traveler { address().traveler } else { none }
   @go = open(saves.new_deal(next))
-
-  // Otherwise a reload would go back to the outfit that the address names.
-  if router.query("outfit") is not none or router.query("playing") is not none {
-    router.replace("./")
-  }
+  router.replace(Address { traveler: asked_for, seed: none, playing: @deal }.href())
 }
 
 // Every step starts from the newest record, since a tab that was frozen hears nothing of the

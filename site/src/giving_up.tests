@@ -1,8 +1,9 @@
 import test_tabs { css, role, wait }
 import ./helpers {
-  arrange, board, hand_in, heading, labels, milos_link, milos_mistake, milos_order, open_milo, rack,
-  read_pass, wait_for, wait_for_replay, watch_the_turn,
+  arrange, board, deal_in_address, hand_in, heading, labels, milos_link, milos_mistake, milos_order,
+  open_milo, rack, read_pass, wait_for, wait_for_replay, watch_the_turn,
 }
+import ./rules/packing { Deal }
 
 with test_tabs
 
@@ -60,7 +61,7 @@ test "the list offers a new outfit" {
   tab.click("New outfit")
   tab.click("Give up")
   expect heading(tab) == "Milo is wearing the whole suitcase." and not tab.is_visible("Practice")
-  expect tab.address() == "/"
+  expect deal_in_address(tab) is Deal { traveler: :milo, seed } and seed != 1
 }
 
 test "choosing another traveler before the turn asks nothing, and uses up no go" {

@@ -116,12 +116,16 @@ pub fn board(tab: BrowserTab, order: [Garment]) {
   wait_for(tab, "Cleared to board!")
 }
 
-// Plays a round that wasn't opened by a link, whose outfit is in the address once it has begun.
-pub fn board_any_outfit(tab: BrowserTab) {
-  watch_the_turn(tab)
+// The outfit of a tab that wasn't opened by a link.
+pub fn deal_in_address(tab: BrowserTab) -> Deal {
   address = tab.address()
   name = address.cut_text("playing=").1 else panic("{address} names no round")
-  deal = Deal.from_name(name.cut('&').0) else panic("{name} isn't an outfit")
+  Deal.from_name(name.cut('&').0) else panic("{name} isn't an outfit")
+}
+
+pub fn board_any_outfit(tab: BrowserTab) {
+  watch_the_turn(tab)
+  deal = deal_in_address(tab)
   hand_in(tab, pack(deal.traveler, deal.seed).outfit.hidden)
   wait_for(tab, "Cleared to board!")
 }

@@ -1,7 +1,7 @@
 import test_tabs { css, wait }
 import ./helpers {
-  arrange, hand_in, heading, labels, milos_mistake, milos_order, move_a_row, open_game, open_milo,
-  rack, read_pass, wait_for, wait_for_replay, watch_the_turn,
+  arrange, deal_in_address, hand_in, heading, labels, milos_mistake, milos_order, move_a_row,
+  open_game, open_milo, rack, read_pass, wait_for, wait_for_replay, watch_the_turn,
 }
 
 with test_tabs
@@ -120,10 +120,13 @@ test "the plain address returns to the round played last, though a link was open
   tab.visit("/")
   expect rack(tab) == moved
 
+  given_up = deal_in_address(tab)
   tab.click("New outfit")
   tab.click("Give up")
-  expect tab.address() == "/"
+  expect deal_in_address(tab) != given_up
   tab.reload()
+  expect heading(tab) == "Milo is wearing the whole suitcase." and not tab.is_visible("Practice")
+  tab.visit("/")
   expect heading(tab) == "Milo is wearing the whole suitcase." and not tab.is_visible("Practice")
 }
 
