@@ -18,3 +18,31 @@ test "a link with a period on its end says that it didn't work, in sight on a sm
   expect_introduction(tab, :priya)
   expect not tab.is_visible(sentence)
 }
+
+// A part of an address, and whether it can be read. The first of each leaves it out.
+const travelers = [("", true), ("traveler=milo", true), ("traveler=nobody", false)]
+const outfits = [("", true), ("outfit=1", true), ("outfit=1.", false)]
+const rounds = [("", true), ("playing=otto-18731", true), ("playing=otto-", false)]
+
+test "the introduction says that a link didn't work just when a part of it can't be read" {
+  set_time_limit(240s)
+  parts = [travelers[each(0..3)], outfits[each(0..3)], rounds[each(0..3)]]
+  query = parts.map(part => part.0).filter(part => part != "").join("&")
+  tab = open_game("/?{query}")
+  expect tab.is_visible("Turn around")
+  expect tab.is_visible(sentence) == parts.any(part => not part.1)
+}
+
+test "no damage to a part is guessed at, or passed over" {
+  set_time_limit(120s)
+  tab = open_game("/")
+  for query in [
+    "traveler=", "traveler=Milo", "traveler=edna.", "traveler=%E0%A4", "outfit", "outfit=",
+    "outfit=-1", "outfit=1%20", "outfit=1e3", "outfit=4294967296", "playing=", "playing=otto",
+    "playing=-1", "playing=otto-18731.", "playing=otto-1-2",
+  ] {
+    tab.visit("/?{query}")
+    expect_introduction(tab, :milo)
+    expect tab.is_visible(sentence)
+  }
+}
