@@ -164,6 +164,7 @@ h1 span { color: white; font-weight: 400; white-space: nowrap }
 .practice { padding: 0.1rem 0.5rem; border-radius: 0.4rem; background: var(--amber); color: var(--sign) }
 .pass .practice { margin-block: 0.35rem }
 .practice-note { font-size: 0.85rem }
+.link-note { color: var(--primary-text); font-size: 0.85rem; font-weight: 700; line-height: 1.2 }
 
 .really-worn { columns: 2; column-gap: 1.6rem; padding-left: 1.3rem; font-size: 0.78rem; --swatch: 1.7rem }
 .really-worn li { margin: 0 0 0.2rem; break-inside: avoid }
@@ -330,7 +331,8 @@ main:has(.clues) { grid-template-columns: minmax(0, 1fr) 15rem 24rem }
 
 @media (max-height: 44rem) {
   .introducing .panel .lead { font-size: 0.9rem; line-height: 1.3 }
-  .practice-note + .lead { display: none }
+  :is(.link-note, .practice-note) + .lead { display: none }
+  .panel h2:has(+ .link-note + .practice-note) { font-size: 0.85rem } /* One line, to fit both notes. */
 }
 
 @media (max-height: 28rem) and (orientation: landscape) {

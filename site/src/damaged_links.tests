@@ -1,6 +1,10 @@
 // What's said of an address that can't be read.
 import test_tabs { BoundingBox }
-import ./helpers { choose, expect_introduction, expect_readable, is_within, open_game }
+import ./helpers {
+  board_any_outfit, choose, ednas_link, expect_introduction, expect_readable, heading, is_within,
+  open_game,
+}
+import ./rules/travelers { Traveler }
 
 with test_tabs
 
@@ -20,13 +24,13 @@ test "a link with a period on its end says that it didn't work, in sight on a sm
 }
 
 // A part of an address, and whether it can be read. The first of each leaves it out.
-const travelers = [("", true), ("traveler=milo", true), ("traveler=nobody", false)]
+const names = [("", true), ("traveler=milo", true), ("traveler=nobody", false)]
 const outfits = [("", true), ("outfit=1", true), ("outfit=1.", false)]
 const rounds = [("", true), ("playing=otto-18731", true), ("playing=otto-", false)]
 
 test "the introduction says that a link didn't work just when a part of it can't be read" {
   set_time_limit(240s)
-  parts = [travelers[each(0..3)], outfits[each(0..3)], rounds[each(0..3)]]
+  parts = [names[each(0..3)], outfits[each(0..3)], rounds[each(0..3)]]
   query = parts.map(part => part.0).filter(part => part != "").join("&")
   tab = open_game("/?{query}")
   expect tab.is_visible("Turn around")
@@ -45,4 +49,33 @@ test "no damage to a part is guessed at, or passed over" {
     expect_introduction(tab, :milo)
     expect tab.is_visible(sentence)
   }
+}
+
+test "the sentence lasts until another traveler is called, and no reload brings it back" {
+  tab = open_game(each("/?traveler=milo&outfit=1.", "/?traveler=nobody", "/?playing=otto-"))
+  for traveler in [Traveler.milo, :priya] {
+    choose(tab, traveler)
+    for _ in 0..2 {
+      expect_introduction(tab, traveler)
+      expect tab.is_visible(sentence) == (traveler == :milo)
+      tab.reload()
+    }
+  }
+}
+
+test "the sentence goes with the turn, and a reload at the pass doesn't bring it back" {
+  set_time_limit(120s)
+  tab = open_game("/?traveler=milo&outfit=1.")
+  expect tab.is_visible(sentence)
+  board_any_outfit(tab)
+  tab.reload()
+  expect_introduction(tab, :milo)
+  expect not tab.is_visible(sentence)
+}
+
+test "an address with no part that can be read returns to the round played last" {
+  tab = open_game(ednas_link)
+  tab.click("Turn around")
+  tab.visit("/?playing=otto-")
+  expect heading(tab) == "Glimpse 1 of 7" and tab.address() == "/?playing=edna-7"
 }

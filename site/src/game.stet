@@ -29,6 +29,9 @@ pub live can_take_photo = @go.photo_on_offer() is not none
 pub live is_practice = @go.is_practice
 pub live stars = @go.stars()
 
+// Starting a round or calling a traveler rewrites the address, which ends this.
+pub live is_link_damaged = address().is_damaged
+
 live other_tabs =
   storage.watch("outfit/", on.outside_change: with_record((edit record) => @go.share(edit record)))
 
@@ -68,7 +71,12 @@ task name_round_in_address {
 pub action call_up(next: Traveler) {
   skip if running
 
-  if @round.phase == :ready and next == @traveler { return name_in_address(@deal) }
+  if @round.phase == :ready and next == @traveler {
+    // The outfit stays, so the note about a damaged link has to stay too.
+    if not @is_link_damaged { name_in_address(@deal) }
+    return
+  }
+
   if @round.phase.is_in_progress() {
     is_agreed = await dialog.confirm(
       "Give up this round?",

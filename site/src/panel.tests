@@ -215,10 +215,16 @@ test "a newcomer with a small phone can read all three steps" {
 test "the whole introduction is in sight in any window, with the traveler beside it" {
   set_time_limit(480s)
 
-  // Priya's is the longest name, and practice adds a line, and a button or a hint.
-  (traveler, is_practice, can_skip) =
-    each(("edna", false, false), ("priya", true, false), ("priya", true, true))
-  tab = open_game("/?traveler={traveler}&outfit=7")
+  // Priya's is the longest name, and practice adds a line, and a button or a hint. A damaged link
+  // adds another.
+  (traveler, is_practice, can_skip, damage) = each(
+    ("edna", false, false, ""),
+    ("priya", true, false, ""),
+    ("priya", true, true, ""),
+    ("edna", false, false, "&playing=."),
+    ("priya", true, false, "&playing=."),
+  )
+  tab = open_game("/?traveler={traveler}&outfit=7{damage}")
   if is_practice {
     tab.store(
       :local,
@@ -229,6 +235,7 @@ test "the whole introduction is in sight in any window, with the traveler beside
 
   expect tab.is_visible("Practice") == is_practice
     and tab.is_visible("Skip to the list") == can_skip
+    and tab.is_visible(css(".link-note")) == (damage != "")
   for (width, height) in windows {
     tab.resize(width, height)
     window = BoundingBox { x: 0.0, y: 0.0, width: F64(width), height: F64(height) }

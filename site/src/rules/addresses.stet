@@ -3,16 +3,18 @@ import ./packing { Deal, read_seed }
 import ./travelers { Traveler }
 
 // A traveler and a seed together are a link. A tab that wasn't opened by one has its own outfit in
-// `playing`.
-pub data Address { traveler: Traveler?, seed: u32?, playing: Deal? }
+// `playing`. A part that can't be read is left out, and makes the address damaged.
+pub data Address { traveler: Traveler?, seed: u32?, playing: Deal?, is_damaged: Bool = false }
 
-// Takes the parameters `traveler`, `outfit` and `playing`, and leaves out any that can't be read.
-pub fn Address.read(traveler: Text?, outfit: Text?, playing: Text?) -> Address {
-  Address {
-    traveler: Traveler.from_name(traveler else ""),
-    seed: read_seed(outfit else ""),
-    playing: Deal.from_name(playing else ""),
-  }
+// Takes the parameters `traveler`, `outfit` and `playing`.
+pub fn Address.read(name: Text?, digits: Text?, round: Text?) -> Address {
+  traveler = Traveler.from_name(name else "")
+  seed = read_seed(digits else "")
+  playing = Deal.from_name(round else "")
+  is_damaged = (name is not none and traveler is none)
+    or (digits is not none and seed is none)
+    or (round is not none and playing is none)
+  Address { traveler, seed, playing, is_damaged }
 }
 
 // The outfit that it names.
@@ -21,6 +23,7 @@ pub fn Address.deal(self) -> Deal? {
   Deal { traveler, seed }
 }
 
+// This is never damaged.
 pub fn Address.href(self) -> Href {
   match (@traveler, @seed, @playing) {
     (some(traveler), some(seed), _) => "./?traveler={traveler.name}&outfit={seed}"

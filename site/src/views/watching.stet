@@ -10,6 +10,9 @@ pub view Introduction() {
   // There's nothing in it to focus, so it takes the focus itself, for the keys to scroll it.
   <div class="sheet" key={game.traveler} tabindex="0" role="region" aria-label="How to play">
     <h2>"{@name} is wearing the whole suitcase."</h2>
+    if game.is_link_damaged {
+      <p class="link-note" role="alert">"That link didn't work, so this is another outfit."</p>
+    }
     if game.is_practice {
       <p class="practice-note"><Practice/>" Only a first go earns stars."</p>
     }
