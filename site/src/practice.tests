@@ -1,6 +1,6 @@
 import test_tabs { css }
 import ./helpers {
-  board, hand_in, heading, milos_link, milos_mistake, milos_order, open_milo, read_pass,
+  board, hand_in, heading, milos_link, milos_mistake, milos_order, open_game, open_milo, read_pass,
   wait_for_replay, watch_the_turn,
 }
 
@@ -45,4 +45,22 @@ test "a tab that has heard nothing of a boarding still knows that it's practice"
   tab.store(:local, "outfit/milo-1", `{"goes_ended":1,"tangles":0}`, is_heard: false)
   board(tab, milos_order)
   expect read_pass(tab) == ["Practice", "0"]
+}
+
+test "a first go is one go with its tangles counted once, at its link or its round's address" {
+  set_time_limit(120s)
+  tab = open_game("/?playing=milo-1")
+  watch_the_turn(tab)
+  hand_in(tab, milos_mistake)
+  tab.visit(milos_link)
+  wait_for_replay(tab)
+  tab.visit("/?playing=milo-01")
+  tab.click("Fix my order")
+  hand_in(tab, milos_order)
+  expect read_pass(tab) == ["★★☆", "1"]
+
+  tab.visit("/?playing=milo-1")
+  tab.click("Skip to the list")
+  hand_in(tab, milos_order)
+  expect read_pass(tab) == ["Practice", "0"] and tab.is_visible("Milo, 4 layers, 2 of 3 stars")
 }
