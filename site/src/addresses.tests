@@ -1,9 +1,8 @@
 // Which outfit an address opens.
 import test_tabs { BrowserTab }
-import ./helpers {
-  board_any_outfit, choose, ednas_link, expect_introduction, heading, labels, move_a_row, open_game,
-  rack, wait_for, watch_the_turn,
-}
+import ./helpers/outfits { ednas_link }
+import ./helpers/reading { expect_introduction, labels, rack }
+import ./helpers/steps { board_any_outfit, choose, move_a_row, open_game, wait_for, watch_the_turn }
 import ./rules/garments { Garment }
 import ./rules/packing { Deal, pack }
 import ./rules/travelers { Traveler }

@@ -1,5 +1,6 @@
 import test_tabs { BrowserTab, css, open_blank_tab, wait }
-import ./helpers { heading, labels, open_milo, wait_for, watch_the_turn }
+import ./helpers/reading { heading, labels }
+import ./helpers/steps { open_milo, wait_for, watch_the_turn }
 import ./rules/garments { Garment }
 
 with test_tabs

@@ -1,9 +1,8 @@
 // What a reload gives once a traveler has been called to the gate.
 import test_tabs { BrowserTab }
-import ./helpers {
-  board, board_any_outfit, choose, ednas_link, expect_introduction, milos_link, open_game,
-  open_milo, rack, watch_the_turn,
-}
+import ./helpers/outfits { ednas_link, milos_link }
+import ./helpers/reading { expect_introduction, rack }
+import ./helpers/steps { board, board_any_outfit, choose, open_game, open_milo, watch_the_turn }
 import ./rules/packing { pack }
 import ./rules/travelers { Traveler }
 

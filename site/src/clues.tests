@@ -1,8 +1,10 @@
 import test_tabs { BoundingBox, css }
-import ./helpers {
-  chosen_windows, cloths, clues, ednas_link, ednas_mistake, hand_in, is_within, milos_mistake,
-  milos_order, open_game, open_milo, photograph, photos_on_pass, rack, read_pass, tangle_and_return,
-  wait_for_replay, watch_the_turn,
+import ./helpers/geometry { chosen_windows, is_within }
+import ./helpers/outfits { ednas_link, ednas_mistake, milos_mistake, milos_order }
+import ./helpers/reading { cloths, clues, photos_on_pass, rack }
+import ./helpers/steps {
+  hand_in, open_game, open_milo, photograph, read_pass, tangle_and_return, wait_for_replay,
+  watch_the_turn,
 }
 
 with test_tabs

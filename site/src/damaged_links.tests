@@ -1,9 +1,9 @@
 // What's said of an address that can't be read.
 import test_tabs { BoundingBox }
-import ./helpers {
-  board_any_outfit, choose, ednas_link, expect_introduction, expect_readable, heading, is_within,
-  open_game,
-}
+import ./helpers/geometry { expect_readable, is_within }
+import ./helpers/outfits { ednas_link }
+import ./helpers/reading { expect_introduction, heading }
+import ./helpers/steps { board_any_outfit, choose, open_game }
 import ./rules/travelers { Traveler }
 
 with test_tabs
@@ -25,12 +25,12 @@ test "a link with a period on its end says that it didn't work, in sight on a sm
 
 // A part of an address, and whether it can be read. The first of each leaves it out.
 const names = [("", true), ("traveler=milo", true), ("traveler=nobody", false)]
-const outfits = [("", true), ("outfit=1", true), ("outfit=1.", false)]
+const seeds = [("", true), ("outfit=1", true), ("outfit=1.", false)]
 const rounds = [("", true), ("playing=otto-18731", true), ("playing=otto-", false)]
 
 test "the introduction says that a link didn't work just when a part of it can't be read" {
   set_time_limit(240s)
-  parts = [names[each(0..3)], outfits[each(0..3)], rounds[each(0..3)]]
+  parts = [names[each(0..3)], seeds[each(0..3)], rounds[each(0..3)]]
   query = parts.map(part => part.0).filter(part => part != "").join("&")
   tab = open_game("/?{query}")
   expect tab.is_visible("Turn around")

@@ -1,7 +1,8 @@
-import test_tabs { css, role, wait }
-import ./helpers {
-  arrange, board, deal_in_address, hand_in, heading, labels, milos_link, milos_mistake, milos_order,
-  open_milo, rack, read_pass, wait_for, wait_for_replay, watch_the_turn,
+import test_tabs { role, wait }
+import ./helpers/outfits { milos_link, milos_mistake, milos_order }
+import ./helpers/reading { deal_in_address, heading, labels, rack }
+import ./helpers/steps {
+  arrange, board, hand_in, open_milo, read_pass, wait_for, wait_for_replay, watch_the_turn,
 }
 import ./rules/packing { Deal }
 

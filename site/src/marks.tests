@@ -1,8 +1,9 @@
 import test_tabs { BrowserTab, css }
-import ./helpers {
-  arrange, chosen_windows, clues, ednas_link, ednas_mistake, hand_in, is_within, marks, milos_link,
-  milos_mistake, milos_order, open_game, open_milo, photograph, photos_on_pass, rack, read_pass,
-  tangle_and_return, watch_the_turn,
+import ./helpers/geometry { chosen_windows, is_within }
+import ./helpers/outfits { ednas_link, ednas_mistake, milos_link, milos_mistake, milos_order }
+import ./helpers/reading { clues, marks, photos_on_pass, rack }
+import ./helpers/steps {
+  arrange, open_game, open_milo, photograph, read_pass, tangle_and_return, watch_the_turn,
 }
 
 with test_tabs

@@ -1,9 +1,8 @@
 // Which order a reload returns to, when one outfit is open in two tabs.
 import test_tabs { BrowserTab, wait }
-import ./helpers {
-  arrange, clues, hand_in, heading, milos_mistake, milos_order, open_milo, rack, read_pass,
-  wait_for_replay, watch_the_turn,
-}
+import ./helpers/outfits { milos_mistake, milos_order }
+import ./helpers/reading { clues, heading, rack }
+import ./helpers/steps { arrange, hand_in, open_milo, read_pass, wait_for_replay, watch_the_turn }
 
 with test_tabs
 

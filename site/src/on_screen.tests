@@ -1,11 +1,13 @@
 // The judge trusts that each glimpse was really visible, so these look at the page's layout.
 import test_tabs { BoundingBox, BrowserTab, becomes_true, css, wait }
 import ./art/shape { Point }
-import ./helpers {
-  arrange, chosen_windows, ednas_link, photograph, rack, cloths, distance_to_line,
-  expect_legible_labels, expect_readable, fill, is_within, labels, open_game, pin_clearance,
-  wait_for, watch_the_turn, windows,
+import ./helpers/geometry {
+  chosen_windows, distance_to_line, expect_legible_labels, expect_readable, is_within,
+  pin_clearance, windows,
 }
+import ./helpers/outfits { ednas_link }
+import ./helpers/reading { cloths, fill, labels, rack }
+import ./helpers/steps { arrange, open_game, photograph, wait_for, watch_the_turn }
 import ./rules/garments { Garment }
 import ./rules/glimpses { Glimpse }
 import ./rules/packing { pack }

@@ -1,9 +1,8 @@
 // On a small screen the panel has to be scrolled, and these see that nothing gets lost in it.
 import test_tabs { BoundingBox, BrowserTab, becomes_true, css, wait }
-import ./helpers {
-  arrange, chosen_windows, expect_readable, fill, hand_in, is_within, open_game, open_milo, rack,
-  wait_for, watch_the_turn, windows,
-}
+import ./helpers/geometry { chosen_windows, expect_readable, is_within, windows }
+import ./helpers/reading { fill, rack }
+import ./helpers/steps { arrange, hand_in, open_game, open_milo, wait_for, watch_the_turn }
 import ./rules/garments { Garment }
 import ./rules/packing { pack }
 

@@ -1,9 +1,8 @@
 import test_tabs { BrowserTab, css, wait }
-import ./helpers {
-  clues, ednas_link, hand_in, heading, is_within, milos_link, milos_order, open_game, open_milo,
-  photograph, photos_on_pass, read_pass, wait_for, chosen_windows,
-}
-
+import ./helpers/geometry { chosen_windows }
+import ./helpers/outfits { ednas_link, milos_link, milos_order }
+import ./helpers/reading { clues, heading, photos_on_pass }
+import ./helpers/steps { hand_in, open_game, open_milo, photograph, read_pass, wait_for }
 import ./rules/packing { pack }
 
 with test_tabs

@@ -1,8 +1,10 @@
 // Which round the plain address returns to.
 import test_tabs { wait }
-import ./helpers {
-  choose, ednas_link, hand_in, heading, milos_link, milos_mistake, milos_order, move_a_row,
-  open_game, open_milo, rack, read_pass, wait_for, wait_for_replay, watch_the_turn,
+import ./helpers/outfits { ednas_link, milos_link, milos_mistake, milos_order }
+import ./helpers/reading { heading, rack }
+import ./helpers/steps {
+  choose, hand_in, move_a_row, open_game, open_milo, read_pass, wait_for, wait_for_replay,
+  watch_the_turn,
 }
 import ./rules/garments { Garment }
 

@@ -1,7 +1,8 @@
 import test_tabs { css }
-import ./helpers {
-  board, hand_in, heading, milos_link, milos_mistake, milos_order, open_game, open_milo, read_pass,
-  wait_for_replay, watch_the_turn,
+import ./helpers/outfits { milos_link, milos_mistake, milos_order }
+import ./helpers/reading { heading }
+import ./helpers/steps {
+  board, hand_in, open_game, open_milo, read_pass, wait_for_replay, watch_the_turn,
 }
 
 with test_tabs

@@ -1,8 +1,7 @@
-import test_tabs { BrowserTab, becomes_true, css, wait }
-import ./helpers {
-  arrange, board, cloths, heading, labels, milos_order, open_game, open_milo, rack, wait_for,
-  watch_the_turn,
-}
+import test_tabs { becomes_true, css, wait }
+import ./helpers/outfits { milos_order }
+import ./helpers/reading { cloths, heading, labels, rack }
+import ./helpers/steps { arrange, board, open_game, open_milo, wait_for, watch_the_turn }
 import ./rules/garments { Garment }
 
 with test_tabs

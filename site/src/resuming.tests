@@ -1,7 +1,9 @@
 import test_tabs { css, wait }
-import ./helpers {
-  arrange, deal_in_address, hand_in, heading, labels, milos_mistake, milos_order, move_a_row,
-  open_game, open_milo, rack, read_pass, wait_for, wait_for_replay, watch_the_turn,
+import ./helpers/outfits { milos_mistake, milos_order }
+import ./helpers/reading { deal_in_address, heading, labels, rack }
+import ./helpers/steps {
+  arrange, hand_in, move_a_row, open_game, open_milo, read_pass, wait_for, wait_for_replay,
+  watch_the_turn,
 }
 
 with test_tabs

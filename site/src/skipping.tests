@@ -1,8 +1,10 @@
 import test_tabs { BoundingBox, BrowserTab, css, open_blank_tab }
-import ./helpers {
-  board, clues, ednas_link, expect_readable, hand_in, heading, is_within, marks, milos_link,
-  milos_mistake, milos_order, open_game, open_milo, photograph, photos_on_pass, rack, read_pass,
-  tangle_and_return, wait_for, wait_for_replay, watch_the_turn,
+import ./helpers/geometry { expect_readable, is_within }
+import ./helpers/outfits { ednas_link, milos_link, milos_mistake, milos_order }
+import ./helpers/reading { clues, heading, marks, photos_on_pass, rack }
+import ./helpers/steps {
+  board, hand_in, open_game, open_milo, photograph, read_pass, tangle_and_return, wait_for,
+  wait_for_replay, watch_the_turn,
 }
 import ./rules/packing { pack }
 

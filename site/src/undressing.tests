@@ -1,7 +1,6 @@
 import test_tabs { becomes_true, css, wait }
-import ./helpers {
-  arrange, cloths, fill, heading, labels, open_game, open_milo, rack, wait_for, watch_the_turn,
-}
+import ./helpers/reading { cloths, fill, heading, labels, rack }
+import ./helpers/steps { arrange, open_game, open_milo, wait_for, watch_the_turn }
 import ./rules/garments { Garment }
 
 with test_tabs

@@ -1,4 +1,4 @@
-import ../helpers { distance_to_line, pin_clearance }
+import ../helpers/geometry { distance_to_line, pin_clearance }
 import ../rules/glimpses { Spot }
 import ../rules/travelers { Traveler }
 import ./camera { close_on }
