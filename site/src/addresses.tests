@@ -1,7 +1,7 @@
 // Which outfit an address opens.
 import test_tabs { BrowserTab }
 import ./helpers/outfits { ednas_link }
-import ./helpers/reading { expect_introduction, labels, rack }
+import ./helpers/reading { expect_introduction, labels, labels_of, rack }
 import ./helpers/steps { board_any_outfit, choose, move_a_row, open_game, wait_for, watch_the_turn }
 import ./rules/garments { Garment }
 import ./rules/packing { Deal, pack }
@@ -31,13 +31,13 @@ test "a round's address gives a friend its outfit, and then gives it as practice
   tab = open_game(address)
   expect_introduction(tab, :otto)
   watch_the_turn(tab)
-  expect rack(tab) == as_dealt.map(garment => "{garment.label}")
+  expect rack(tab) == labels_of(as_dealt)
   tab.click("New outfit")
   tab.click("Give up")
   tab.visit(address)
   expect_introduction(tab, :otto, is_practice: true)
   tab.click("Skip to the list")
-  expect rack(tab) == as_dealt.map(garment => "{garment.label}")
+  expect rack(tab) == labels_of(as_dealt)
 }
 
 test "a reload at the pass deals by the traveler or the number that the tab was opened with" {
@@ -50,7 +50,7 @@ test "a reload at the pass deals by the traveler or the number that the tab was 
   expect_introduction(tab, next)
   if address == "/?outfit=3" {
     watch_the_turn(tab)
-    expect rack(tab) == pack(:priya, 3).rack.map(garment => "{garment.label}")
+    expect rack(tab) == labels_of(pack(:priya, 3).rack)
   }
 }
 
@@ -59,7 +59,7 @@ fn expect_outfit(tab: BrowserTab, deal: Deal) {
   if tab.is_visible("Turn around") { tab.click("Turn around") }
   wait_for(tab, "Glimpse 1 of {deal.traveler.glimpses}")
   first = pack(deal.traveler, deal.seed).outfit.glimpses[0]
-  expect labels(tab) == first.layers.map(garment => "{garment.label}")
+  expect labels(tab) == labels_of(first.layers)
 }
 
 type Past = unplayed | in_progress | given_up

@@ -1,5 +1,5 @@
 import test_tabs { BrowserTab, css, open_blank_tab, wait }
-import ./helpers/reading { heading, labels }
+import ./helpers/reading { fill, heading, labels }
 import ./helpers/steps { open_milo, wait_for, watch_the_turn }
 import ./rules/garments { Garment }
 
@@ -30,7 +30,7 @@ test "a glimpse is painted from the inside out, and only on the near side" {
   wait_for(tab, "Glimpse 3 of 3")
   for at, garment in [Garment.raincoat, :vest, :blouse] {
     band = css("[data-spot=seam] > :nth-child({at + 1})")
-    expect tab.attribute(band, "fill") == "url(#cloth-{Int(garment)})"
+    expect tab.attribute(band, "fill") == fill(garment)
   }
 }
 

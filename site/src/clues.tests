@@ -1,5 +1,5 @@
-import test_tabs { BoundingBox, css }
-import ./helpers/geometry { chosen_windows, is_within }
+import test_tabs { css }
+import ./helpers/geometry { chosen_windows, is_within, window_box }
 import ./helpers/outfits { ednas_link, ednas_mistake, milos_mistake, milos_order }
 import ./helpers/reading { cloths, clues, photos_on_pass, rack }
 import ./helpers/steps {
@@ -106,7 +106,7 @@ test "the clues are beside the list in any window, and can be scrolled from firs
   tangle_and_return(tab, ednas_mistake, 6)
   for (width, height) in chosen_windows {
     tab.resize(width, height)
-    window = BoundingBox { x: 0.0, y: 0.0, width: F64(width), height: F64(height) }
+    window = window_box(width, height)
     (board, panel) = (tab.bounding_box(css(".clues")), tab.bounding_box(css(".panel")))
     expect is_within(board, window) and is_within(panel, window) and not board.overlaps(panel)
     for (way, card) in [(-2000.0, ".clues li:first-child"), (2000.0, ".clues li:last-child")] {

@@ -1,6 +1,6 @@
 // What's said of an address that can't be read.
-import test_tabs { BoundingBox }
-import ./helpers/geometry { expect_readable, is_within }
+import test_tabs
+import ./helpers/geometry { expect_readable, is_within, window_box }
 import ./helpers/outfits { ednas_link }
 import ./helpers/reading { expect_introduction, heading }
 import ./helpers/steps { board_any_outfit, choose, open_game }
@@ -16,7 +16,7 @@ test "a link with a period on its end says that it didn't work, in sight on a sm
   expect_introduction(tab, :milo)
   expect tab.is_visible(sentence)
   for part in [".link-note", ".steps"] { expect_readable(tab, part) }
-  window = BoundingBox { x: 0.0, y: 0.0, width: 360.0, height: 640.0 }
+  window = window_box(360, 640)
   expect is_within(tab.bounding_box("Turn around"), window)
   choose(tab, :priya)
   expect_introduction(tab, :priya)

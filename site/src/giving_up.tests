@@ -1,6 +1,6 @@
 import test_tabs { role, wait }
 import ./helpers/outfits { milos_link, milos_mistake, milos_order }
-import ./helpers/reading { deal_in_address, heading, labels, rack }
+import ./helpers/reading { deal_in_address, expect_introduction, heading, labels, rack }
 import ./helpers/steps {
   arrange, board, hand_in, open_milo, read_pass, wait_for, wait_for_replay, watch_the_turn,
 }
@@ -23,7 +23,7 @@ test "a portrait asks before it ends a round, and an outfit that's given up beco
   expect labels(tab) == ["Dotted blouse", "Starry pajama top", "Checkered vest"]
   tab.click("Edna, 11 layers, 0 of 3 stars")
   tab.click("Give up")
-  expect heading(tab) == "Edna is wearing the whole suitcase." and not tab.is_visible("Practice")
+  expect_introduction(tab, :edna)
 
   tab.visit(milos_link)
   expect tab.is_visible("Practice")
@@ -61,14 +61,14 @@ test "the list offers a new outfit" {
   watch_the_turn(tab)
   tab.click("New outfit")
   tab.click("Give up")
-  expect heading(tab) == "Milo is wearing the whole suitcase." and not tab.is_visible("Practice")
+  expect_introduction(tab, :milo)
   expect deal_in_address(tab) is Deal { traveler: :milo, seed } and seed != 1
 }
 
 test "choosing another traveler before the turn asks nothing, and uses up no go" {
   tab = open_milo()
   tab.click("Edna, 11 layers, 0 of 3 stars")
-  expect heading(tab) == "Edna is wearing the whole suitcase."
+  expect_introduction(tab, :edna)
   tab.visit(milos_link)
   expect not tab.is_visible("Practice")
 }

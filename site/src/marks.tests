@@ -1,7 +1,9 @@
 import test_tabs { BrowserTab, css }
 import ./helpers/geometry { chosen_windows, is_within }
-import ./helpers/outfits { ednas_link, ednas_mistake, milos_link, milos_mistake, milos_order }
-import ./helpers/reading { clues, marks, photos_on_pass, rack }
+import ./helpers/outfits {
+  ednas_link, ednas_mistake, milos_dealt_order, milos_link, milos_mistake, milos_order,
+}
+import ./helpers/reading { clues, labels_of, marks, photos_on_pass, rack }
 import ./helpers/steps {
   arrange, open_game, open_milo, photograph, read_pass, tangle_and_return, watch_the_turn,
 }
@@ -12,7 +14,7 @@ test "a row that breaks a photo is marked, and the order can't be handed in unti
   set_time_limit(120s)
   tab = open_milo()
   photograph(tab, [1])
-  expect rack(tab) == ["Starry pajama top", "Yellow raincoat", "Dotted blouse", "Checkered vest"]
+  expect rack(tab) == labels_of(milos_dealt_order)
   expect marks(tab) == ["Starry pajama top: Goes under the dotted blouse"]
   expect tab.is_disabled("Move a garment first")
   arrange(tab, [:vest, :pajamas, :raincoat, :blouse])

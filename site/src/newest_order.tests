@@ -1,7 +1,7 @@
 // Which order a reload returns to, when one outfit is open in two tabs.
 import test_tabs { BrowserTab, wait }
 import ./helpers/outfits { milos_mistake, milos_order }
-import ./helpers/reading { clues, heading, rack }
+import ./helpers/reading { clues, heading, labels_of, rack }
 import ./helpers/steps { arrange, hand_in, open_milo, read_pass, wait_for_replay, watch_the_turn }
 
 with test_tabs
@@ -33,7 +33,7 @@ test "a look at an older tab leaves the order that was mended in a newer one" {
   older.close()
   newer.reload()
   expect heading(newer) == "What comes off first?"
-  expect rack(newer) == milos_order.map(garment => "{garment.label}")
+  expect rack(newer) == labels_of(milos_order)
   expect clues(newer) is [clue] and clue.starts_with("Replay")
   newer.click("Undress in this order")
   expect read_pass(newer) == ["★★☆", "1"]
@@ -49,6 +49,6 @@ test "a right order that was handed in boards, though an older tab has since rea
   wait_for_replay(older)
   older.reload()
   expect heading(older) == "Here goes…"
-  expect rack(older) == milos_order.map(garment => "{garment.label}")
+  expect rack(older) == labels_of(milos_order)
   expect read_pass(older) == ["★★☆", "1"]
 }

@@ -1,13 +1,13 @@
 // The judge trusts that each glimpse was really visible, so these look at the page's layout.
-import test_tabs { BoundingBox, BrowserTab, becomes_true, css, wait }
+import test_tabs { BrowserTab, css, wait }
 import ./art/shape { Point }
 import ./helpers/geometry {
   chosen_windows, distance_to_line, expect_legible_labels, expect_readable, is_within,
-  pin_clearance, windows,
+  pin_clearance, window_box, windows,
 }
 import ./helpers/outfits { ednas_link }
-import ./helpers/reading { cloths, fill, labels, rack }
-import ./helpers/steps { arrange, open_game, photograph, wait_for, watch_the_turn }
+import ./helpers/reading { cloths, fill, labels, labels_of, rack }
+import ./helpers/steps { hand_in, open_game, photograph, wait_for, wait_for_replay, watch_the_turn }
 import ./rules/garments { Garment }
 import ./rules/glimpses { Glimpse }
 import ./rules/packing { pack }
@@ -16,7 +16,7 @@ import ./rules/travelers { Traveler }
 with test_tabs
 
 fn expect_close_up_in_sight(tab: BrowserTab, width: Int, height: Int) {
-  window = BoundingBox { x: 0.0, y: 0.0, width: F64(width), height: F64(height) }
+  window = window_box(width, height)
   stage = tab.bounding_box(css("#stage"))
   expect is_within(stage, window) and not tab.overflows_horizontally(css("html"))
   expect min(stage.width, stage.height) >= min(window.width, window.height) / 3.0
@@ -37,7 +37,7 @@ fn cloth_at(picture: Str, glimpse: Glimpse, garment: Garment) -> Text {
 
 // Pointing at a shape fails if anything else is drawn over it there.
 fn expect_labeled(tab: BrowserTab, glimpse: Glimpse, named: [Garment], picture: Str = "#stage") {
-  expect labels(tab) == named.map(garment => "{garment.label}")
+  expect labels(tab) == labels_of(named)
   expect_pins_clear(tab)
   pins = tab.bounding_boxes(css(".pin"))
   (names, cards) =
@@ -103,7 +103,7 @@ fn expect_pins_clear(tab: BrowserTab) {
 
 test "all four pins can be seen whole in Edna's glimpse of the back of her collar" {
   set_time_limit(120s)
-  tab = open_game("/?traveler=edna&outfit=7")
+  tab = open_game(ednas_link)
   tab.resize(360, 640)
   tab.click("Turn around")
   wait_for(tab, "Glimpse 4 of 7")
@@ -146,9 +146,8 @@ test "a glimpse is on screen on half of a phone, and in a window that's zoomed t
 fn overlook(tab: BrowserTab, hidden: [Garment], outer: Garment, inner: Garment) {
   var order = hidden.filter(garment => garment != inner)
   order.insert(order.find(outer) else panic("{outer.label} isn't worn"), inner)
-  arrange(tab, order)
-  tab.click("Undress in this order")
-  expect becomes_true(30s, () => tab.is_visible("Fix my order"))
+  hand_in(tab, order)
+  wait_for_replay(tab)
 }
 
 test "a replay points at its two garments, and lights up the edge between them" {
@@ -196,7 +195,7 @@ test "a replay's explanation can be read to its end in any window" {
 }
 
 fn expect_photo_in_sight(tab: BrowserTab, width: Int, height: Int) {
-  window = BoundingBox { x: 0.0, y: 0.0, width: F64(width), height: F64(height) }
+  window = window_box(width, height)
   photo = tab.bounding_box(css("#photo"))
   expect is_within(photo, window) and is_within(tab.bounding_box("Close"), window)
   expect tab.bounding_boxes(css(".label")).all(label => is_within(label, photo))

@@ -1,8 +1,11 @@
 // On a small screen the panel has to be scrolled, and these see that nothing gets lost in it.
-import test_tabs { BoundingBox, BrowserTab, becomes_true, css, wait }
-import ./helpers/geometry { chosen_windows, expect_readable, is_within, windows }
+import test_tabs { BrowserTab, becomes_true, css, wait }
+import ./helpers/geometry { chosen_windows, expect_readable, is_within, window_box, windows }
+import ./helpers/outfits { ednas_link, ednas_mistake, milos_order }
 import ./helpers/reading { fill, rack }
-import ./helpers/steps { arrange, hand_in, open_game, open_milo, wait_for, watch_the_turn }
+import ./helpers/steps {
+  arrange, board, hand_in, open_game, open_milo, wait_for, wait_for_replay, watch_the_turn,
+}
 import ./rules/garments { Garment }
 import ./rules/packing { pack }
 
@@ -37,10 +40,7 @@ test "the next traveler is introduced from the top, though the pass was scrolled
   set_time_limit(120s)
   tab = open_milo()
   tab.resize(320, 568)
-  watch_the_turn(tab)
-  arrange(tab, [:blouse, :pajamas, :vest, :raincoat])
-  tab.click("Undress in this order")
-  wait_for(tab, "Cleared to board!")
+  board(tab, milos_order)
   tab.scroll_by(css(".panel"), 0.0, 500.0)
   tab.click("Next: 5 layers")
   expect tab.bounding_box(css("h2")).y >= tab.bounding_box(css(".panel")).y
@@ -70,10 +70,9 @@ test "every screen opens at its heading, and keeps the focus in sight" {
   tour(tab)
   wait_for(tab, "What comes off first?")
   tour(tab)
-  arrange(tab, [hidden[1], hidden[0]].list() + hidden[2..])
-  tab.click("Undress in this order")
+  hand_in(tab, [hidden[1], hidden[0]].list() + hidden[2..])
   tour(tab)
-  expect becomes_true(30s, () => tab.is_visible("Fix my order"))
+  wait_for_replay(tab)
   tour(tab)
   tab.click("Fix my order")
   arrange(tab, hidden)
@@ -92,7 +91,7 @@ fn row(garment: Garment) -> Text { ".rack > li:has([fill='{fill(garment)}'])" }
 
 test "the shawl is in sight once it's been tapped into a place near the end" {
   set_time_limit(120s)
-  tab = open_game("/?traveler=edna&outfit=7")
+  tab = open_game(ednas_link)
   tab.resize(360, 640)
   watch_the_turn(tab)
   tab.tap("Move Leopard shawl")
@@ -141,7 +140,7 @@ test "a row that's just been placed is in sight, however it got there" {
   set_time_limit(180s)
   (width, height) = each((360, 640), (568, 320))
   means = each(Means.all)
-  tab = open_game("/?traveler=edna&outfit=7")
+  tab = open_game(ednas_link)
   tab.resize(width, height)
   watch_the_turn(tab)
   tab.set_frame_rate(30)
@@ -162,17 +161,13 @@ fn expect_listed_in_sight(tab: BrowserTab, garment: Garment) {
 
 test "the blouse's row is in sight when Edna tangles on it at step 6" {
   set_time_limit(120s)
-  order = [
-    Garment.pajamas, :pullover, :turtleneck, :scarf, :blazer, :blouse, :parka, :camisole, :shawl,
-    :vest, :sweater,
-  ]
-  tab = open_game("/?traveler=edna&outfit=7")
+  tab = open_game(ednas_link)
   tab.resize(360, 640)
   watch_the_turn(tab)
-  hand_in(tab, order)
+  hand_in(tab, ednas_mistake)
   for step in 0..5 {
     expect becomes_true(2s, () => tab.is_visible("{step} of 11 off"))
-    expect_listed_in_sight(tab, order[step])
+    expect_listed_in_sight(tab, ednas_mistake[step])
   }
 
   wait_for(tab, "Tangled at step 6!")
@@ -185,7 +180,7 @@ test "the heading and the row being pulled stay in sight at every step, and in a
   (width, height) = each((320, 552), (568, 320), (1366, 650))
   hidden = pack(:edna, 7).outfit.hidden
   order = hidden[..9].list() + [Garment.sweater, :vest]
-  tab = open_game("/?traveler=edna&outfit=7")
+  tab = open_game(ednas_link)
   tab.resize(width, height)
   watch_the_turn(tab)
   hand_in(tab, order)
@@ -206,7 +201,7 @@ test "the heading and the row being pulled stay in sight at every step, and in a
 }
 
 test "a newcomer with a small phone can read all three steps" {
-  tab = open_game("/?traveler=edna&outfit=7")
+  tab = open_game(ednas_link)
   tab.resize(360, 640)
   for step in 1..=3 { expect_readable(tab, ".steps li:nth-child({step})") }
 }
@@ -237,7 +232,7 @@ test "the whole introduction is in sight in any window, with the traveler beside
     and tab.is_visible(css(".link-note")) == (damage != "")
   for (width, height) in windows {
     tab.resize(width, height)
-    window = BoundingBox { x: 0.0, y: 0.0, width: F64(width), height: F64(height) }
+    window = window_box(width, height)
     expect is_within(tab.bounding_box(css(".panel")), window)
     expect_readable(tab, "h2")
     expect_readable(tab, ".steps")
@@ -270,7 +265,7 @@ fn expect_sign_of_more(tab: BrowserTab, last: Str) {
 
 test "the list and the pass, which can be too long to fit, make it plain that there's more" {
   set_time_limit(240s)
-  tab = open_game("/?traveler=edna&outfit=7")
+  tab = open_game(ednas_link)
   watch_the_turn(tab)
   expect_sign_of_more(tab, ".end-mark:last-of-type")
   hand_in(tab, pack(:edna, 7).outfit.hidden)

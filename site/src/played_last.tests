@@ -1,7 +1,7 @@
 // Which round the plain address returns to.
 import test_tabs { wait }
 import ./helpers/outfits { ednas_link, milos_link, milos_mistake, milos_order }
-import ./helpers/reading { heading, rack }
+import ./helpers/reading { heading, labels_of, rack }
 import ./helpers/steps {
   choose, hand_in, move_a_row, open_game, open_milo, read_pass, wait_for, wait_for_replay,
   watch_the_turn,
@@ -26,8 +26,7 @@ test "a paused round that's only looked at leaves the plain address alone, until
   wait(3s)
   expect heading(tab) == "Glimpse 3 of 3" and tab.is_visible("Resume")
   tab.visit("/")
-  expect rack(tab)
-    == [Garment.raincoat, :turtleneck, :scarf, :vest, :pajamas].map(garment => "{garment.label}")
+  expect rack(tab) == labels_of([:raincoat, :turtleneck, :scarf, :vest, :pajamas])
 
   tab.visit(milos_link)
   tab.click("Resume")

@@ -2,7 +2,8 @@ import test_tabs { css }
 import ./helpers/outfits { milos_link, milos_mistake, milos_order }
 import ./helpers/reading { heading }
 import ./helpers/steps {
-  board, hand_in, open_game, open_milo, read_pass, wait_for_replay, watch_the_turn,
+  board, hand_in, open_game, open_milo, read_pass, tangle_and_return, wait_for_replay,
+  watch_the_turn,
 }
 
 with test_tabs
@@ -12,9 +13,7 @@ test "an outfit that has been boarded opens as practice, which saves no stars" {
   tab = open_milo()
   expect not tab.is_visible("Practice")
   watch_the_turn(tab)
-  hand_in(tab, milos_mistake)
-  wait_for_replay(tab)
-  tab.click("Fix my order")
+  tangle_and_return(tab, milos_mistake, 3)
   hand_in(tab, milos_order)
   expect read_pass(tab) == ["★★☆", "1"]
 

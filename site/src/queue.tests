@@ -1,7 +1,10 @@
 import test_tabs { becomes_true, css, wait }
 import ./helpers/outfits { milos_order }
-import ./helpers/reading { cloths, heading, labels, rack }
-import ./helpers/steps { arrange, board, open_game, open_milo, wait_for, watch_the_turn }
+import ./helpers/reading { cloths, expect_introduction, heading, labels, rack }
+import ./helpers/steps {
+  arrange, board, hand_in, open_game, open_milo, read_whole_pass, wait_for, wait_for_replay,
+  watch_the_turn,
+}
 import ./rules/garments { Garment }
 
 with test_tabs
@@ -11,9 +14,9 @@ test "stars are kept, and a reload goes on with the next traveler in line" {
   tab = open_milo()
   board(tab, milos_order)
   tab.click("Next: 5 layers")
-  expect heading(tab) == "Priya is wearing the whole suitcase."
+  expect_introduction(tab, :priya)
   tab.reload()
-  expect heading(tab) == "Priya is wearing the whole suitcase."
+  expect_introduction(tab, :priya)
   expect tab.texts(css(".queue .stars")) == ["★★★", "☆☆☆", "☆☆☆", "☆☆☆", "☆☆☆"]
 }
 
@@ -33,17 +36,15 @@ test "a tangle saves no stars, a fourth wrong order still tangles, and boarding 
     handed_in = rack(tab)
     tab.click("Undress in this order")
     expect rack(tab) == handed_in
-    expect becomes_true(10s, () => tab.is_visible("Fix my order"))
+    wait_for_replay(tab, within: 10s)
     expect heading(tab) == "Tangled at step {step}!" and labels(tab)[1] == early.label
     expect tab.is_visible("Milo, 4 layers, 0 of 3 stars")
     tab.click("Fix my order")
     expect rack(tab) == handed_in
   }
 
-  arrange(tab, milos_order)
-  tab.click("Undress in this order")
-  wait_for(tab, "Cleared to board!")
-  expect tab.texts(css(".pass dd, .pass .stars")) == ["★☆☆", "Milo", "Lisbon", "4", "4", "0"]
+  hand_in(tab, milos_order)
+  expect read_whole_pass(tab) == ["★☆☆", "Milo", "Lisbon", "4", "4", "0"]
   tab.reload()
   expect tab.is_visible("Milo, 4 layers, 1 of 3 stars")
 }
@@ -74,7 +75,7 @@ test "a traveler who's called up in the middle of a paused turn starts afresh" {
   tab.click("Edna, 11 layers, 0 of 3 stars")
   tab.click("Give up")
   wait(10s)
-  expect heading(tab) == "Edna is wearing the whole suitcase."
+  expect_introduction(tab, :edna)
   tab.click("Turn around")
   wait_for(tab, "Glimpse 1 of 7")
 }
@@ -96,5 +97,5 @@ test "the challenge links to the outfit that was just played" {
 
 test "a mangled link still gives a game" {
   tab = open_game(each("/?traveler=nobody&outfit=-1", "/?outfit=99999999999", "/?outfit="))
-  expect heading(tab) == "Milo is wearing the whole suitcase."
+  expect_introduction(tab, :milo)
 }

@@ -1,9 +1,9 @@
 import test_tabs { css, wait }
-import ./helpers/outfits { milos_mistake, milos_order }
-import ./helpers/reading { deal_in_address, heading, labels, rack }
+import ./helpers/outfits { ednas_link, milos_mistake, milos_order }
+import ./helpers/reading { deal_in_address, expect_introduction, heading, labels, rack }
 import ./helpers/steps {
-  arrange, hand_in, move_a_row, open_game, open_milo, read_pass, wait_for, wait_for_replay,
-  watch_the_turn,
+  arrange, hand_in, move_a_row, open_game, open_milo, read_pass, tangle_and_return, wait_for,
+  wait_for_replay, watch_the_turn,
 }
 
 with test_tabs
@@ -84,9 +84,7 @@ test "the game plays, and counts its tangles, when the browser can't save" {
   tab.store(:local, "scores", `{"stars":{"priya":2}}`)
   tab.set_storage_full(true)
   watch_the_turn(tab)
-  hand_in(tab, milos_mistake)
-  wait_for_replay(tab)
-  tab.click("Fix my order")
+  tangle_and_return(tab, milos_mistake, 3)
   hand_in(tab, milos_order)
   expect read_pass(tab) == ["★★☆", "1"]
   tab.reload()
@@ -117,8 +115,8 @@ test "the plain address returns to the round played last, though a link was open
   moved = move_a_row(tab)
   tab.reload()
   expect rack(tab) == moved
-  tab.visit("/?traveler=edna&outfit=7")
-  expect heading(tab) == "Edna is wearing the whole suitcase."
+  tab.visit(ednas_link)
+  expect_introduction(tab, :edna)
   tab.visit("/")
   expect rack(tab) == moved
 
@@ -127,9 +125,9 @@ test "the plain address returns to the round played last, though a link was open
   tab.click("Give up")
   expect deal_in_address(tab) != given_up
   tab.reload()
-  expect heading(tab) == "Milo is wearing the whole suitcase." and not tab.is_visible("Practice")
+  expect_introduction(tab, :milo)
   tab.visit("/")
-  expect heading(tab) == "Milo is wearing the whole suitcase." and not tab.is_visible("Practice")
+  expect_introduction(tab, :milo)
 }
 
 test "a reload returns to its own tab's round, though another tab's was played since" {
@@ -137,7 +135,7 @@ test "a reload returns to its own tab's round, though another tab's was played s
   tab = open_game(each("/", "/?traveler=priya", "/?outfit=5"))
   watch_the_turn(tab)
   moved = move_a_row(tab)
-  edna = open_game("/?traveler=edna&outfit=7")
+  edna = open_game(ednas_link)
   edna.click("Turn around")
   edna.close()
   tab.reload()
@@ -154,5 +152,5 @@ test "once a round from the plain address has boarded, a reload brings the next 
   hand_in(tab, milos_order)
   expect read_pass(tab) == ["★★★", "0"]
   tab.reload()
-  expect heading(tab) == "Priya is wearing the whole suitcase." and not tab.is_visible("Practice")
+  expect_introduction(tab, :priya)
 }

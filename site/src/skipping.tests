@@ -1,7 +1,7 @@
-import test_tabs { BoundingBox, BrowserTab, css, open_blank_tab }
-import ./helpers/geometry { expect_readable, is_within }
-import ./helpers/outfits { ednas_link, milos_link, milos_mistake, milos_order }
-import ./helpers/reading { clues, heading, marks, photos_on_pass, rack }
+import test_tabs { BrowserTab, css, open_blank_tab }
+import ./helpers/geometry { expect_readable, is_within, window_box }
+import ./helpers/outfits { ednas_link, milos_dealt_order, milos_link, milos_mistake, milos_order }
+import ./helpers/reading { clues, heading, labels_of, marks, photos_on_pass, rack }
 import ./helpers/steps {
   board, hand_in, open_game, open_milo, photograph, read_pass, tangle_and_return, wait_for,
   wait_for_replay, watch_the_turn,
@@ -13,9 +13,7 @@ with test_tabs
 const skip = "Skip to the list"
 const hint = "Watch it all once, and you can skip next time."
 
-const as_dealt: List<Text> = [
-  "Starry pajama top", "Yellow raincoat", "Dotted blouse", "Checkered vest",
-]
+const as_dealt = labels_of(milos_dealt_order)
 
 fn open_milo_as_practice() -> BrowserTab {
   tab = open_milo()
@@ -66,7 +64,7 @@ test "a tangle after a skip has its replay, whose clue and mark survive a reload
   found = clues(tab)
   expect found.size == 1
   for _ in 0..2 {
-    expect rack(tab) == milos_mistake.map(garment => "{garment.label}") and clues(tab) == found
+    expect rack(tab) == labels_of(milos_mistake) and clues(tab) == found
     expect marks(tab) == ["Yellow raincoat: Goes under the checkered vest"]
     tab.reload()
   }
@@ -127,7 +125,7 @@ test "a small phone shows Edna's three steps and both buttons, and the keyboard 
   board(tab, pack(:edna, 7).outfit.hidden)
   tab.visit(ednas_link)
   for step in 1..=3 { expect_readable(tab, ".steps li:nth-child({step})") }
-  window = BoundingBox { x: 0.0, y: 0.0, width: 360.0, height: 640.0 }
+  window = window_box(360, 640)
   for button in [skip, "Turn around"] { expect is_within(tab.bounding_box(button), window) }
   tab.press("shift+tab")
   expect tab.is_focused(skip)

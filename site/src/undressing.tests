@@ -1,6 +1,10 @@
 import test_tabs { becomes_true, css, wait }
-import ./helpers/reading { cloths, fill, heading, labels, rack }
-import ./helpers/steps { arrange, open_game, open_milo, wait_for, watch_the_turn }
+import ./helpers/outfits { milos_dealt_order, milos_mistake, milos_order }
+import ./helpers/reading { cloths, fill, heading, labels, labels_of, rack }
+import ./helpers/steps {
+  arrange, hand_in, open_game, open_milo, read_whole_pass, wait_for, wait_for_replay,
+  watch_the_turn,
+}
 import ./rules/garments { Garment }
 
 with test_tabs
@@ -9,10 +13,9 @@ test "the right order comes off a garment at a time, and earns a boarding pass" 
   set_time_limit(120s)
   tab = open_milo()
   watch_the_turn(tab)
-  expect rack(tab) == ["Starry pajama top", "Yellow raincoat", "Dotted blouse", "Checkered vest"]
+  expect rack(tab) == labels_of(milos_dealt_order)
   expect cloths(tab, ".figure") == [:blouse] and cloths(tab, ".rack li:first-child") == [:pajamas]
-  arrange(tab, [:blouse, :pajamas, :vest, :raincoat])
-  tab.click("Undress in this order")
+  hand_in(tab, milos_order)
   expect becomes_true(5s, () => tab.is_visible("2 of 4 off"))
   expect tab.texts(css(".off")) == ["Dotted blouse", "Starry pajama top"]
   expect cloths(tab, ".suitcase") == [:blouse, :pajamas]
@@ -22,7 +25,7 @@ test "the right order comes off a garment at a time, and earns a boarding pass" 
 
   wait_for(tab, "Cleared to board!")
   expect cloths(tab, ".figure").is_empty() and cloths(tab, ".suitcase").size == 4
-  expect tab.texts(css(".pass dd, .pass .stars")) == ["★★★", "Milo", "Lisbon", "4", "0", "0"]
+  expect read_whole_pass(tab) == ["★★★", "Milo", "Lisbon", "4", "0", "0"]
   expect tab.has_text(css(".desk"), "WAIVED")
   expect tab.is_visible("Of 24 possible orders, just 1 fit what you saw.")
   expect tab.is_visible("Yours is exactly how Milo wore them.")
@@ -57,7 +60,7 @@ test "an order can't be handed in while a row is held out of its place" {
   set_time_limit(120s)
   tab = open_milo()
   watch_the_turn(tab)
-  arrange(tab, [:blouse, :pajamas, :raincoat, :vest])
+  arrange(tab, milos_mistake)
   tab.press_in("Move Checkered vest", "space")
   tab.press("up")
   expect tab.is_disabled("Drop the garment first")
@@ -69,15 +72,14 @@ test "an order can't be handed in while a row is held out of its place" {
   tab.click("Move Checkered vest")
   tab.click("Undress in this order")
   expect heading(tab) == "Here goes…"
-  expect rack(tab) == ["Dotted blouse", "Starry pajama top", "Checkered vest", "Yellow raincoat"]
+  expect rack(tab) == labels_of(milos_order)
 }
 
 test "a wrong order tangles at its first impossible step, and the replay shows why" {
   set_time_limit(120s)
   tab = open_milo()
   watch_the_turn(tab)
-  arrange(tab, [:blouse, :raincoat, :vest, :pajamas])
-  tab.click("Undress in this order")
+  hand_in(tab, [:blouse, :raincoat, :vest, :pajamas])
   wait_for(tab, "Tangled at step 2!")
   expect tab.is_visible(
     "Milo pulled at the yellow raincoat with the checkered vest still on top of it."
@@ -87,7 +89,7 @@ test "a wrong order tangles at its first impossible step, and the replay shows w
   expect tab.texts(css(".knotted")) == ["Yellow raincoat", "Checkered vest"]
   expect tab.has_text(css(".desk"), "$40")
 
-  expect becomes_true(10s, () => tab.is_visible("Fix my order"))
+  wait_for_replay(tab, within: 10s)
   expect labels(tab) == ["Checkered vest", "Yellow raincoat"]
   expect tab.texts(css(".evidence .swatch")) == labels(tab)
   expect tab.is_visible("You saw it in glimpse 3, at the split seam")
@@ -99,30 +101,25 @@ test "after a tangle the order is kept for mending, and the pass has a star less
   set_time_limit(120s)
   tab = open_milo()
   watch_the_turn(tab)
-  arrange(tab, [:blouse, :vest, :pajamas, :raincoat])
-  tab.click("Undress in this order")
-  expect becomes_true(10s, () => tab.is_visible("Fix my order"))
+  hand_in(tab, [:blouse, :vest, :pajamas, :raincoat])
+  wait_for_replay(tab, within: 10s)
   tab.double_click("Fix my order")
   expect tab.is_disabled("Move a garment first")
   expect rack(tab) == ["Dotted blouse", "Checkered vest", "Starry pajama top", "Yellow raincoat"]
   expect tab.count(css(".peek")) == 0 and cloths(tab, ".suitcase").is_empty()
-  arrange(tab, [:blouse, :pajamas, :vest, :raincoat])
-  tab.click("Undress in this order")
-  wait_for(tab, "Cleared to board!")
-  expect tab.texts(css(".pass dd, .pass .stars")) == ["★★☆", "Milo", "Lisbon", "4", "1", "0"]
+  hand_in(tab, milos_order)
+  expect read_whole_pass(tab) == ["★★☆", "Milo", "Lisbon", "4", "1", "0"]
 }
 
 test "an order that fits the glimpses is accepted, though it isn't the hidden one" {
   set_time_limit(120s)
   tab = open_game("/?traveler=edna&outfit=1")
   watch_the_turn(tab)
-  arrange(tab, [
+  hand_in(tab, [
     :sweater, :kilt, :blazer, :blouse, :bathrobe, :pajamas, :camisole, :shirt, :tutu, :parka,
     :turtleneck,
   ])
-  tab.click("Undress in this order")
-  wait_for(tab, "Cleared to board!")
-  expect tab.texts(css(".pass dd, .pass .stars")) == ["★★★", "Edna", "Honolulu", "11", "0", "0"]
+  expect read_whole_pass(tab) == ["★★★", "Edna", "Honolulu", "11", "0", "0"]
   expect tab.is_visible("Of 39,916,800 possible orders, just 105 fit what you saw.")
   really_worn = tab.texts(css(".really-worn li"))
   expect really_worn.size == 11
@@ -136,8 +133,7 @@ test "what comes off next is drawn on top and then flies off, though the order i
   order = [Garment.blouse, :tutu, :kilt, :raincoat, :turtleneck, :pullover, :camisole]
   tab = open_game("/?traveler=otto&outfit=602")
   watch_the_turn(tab)
-  arrange(tab, order)
-  tab.click("Undress in this order")
+  hand_in(tab, order)
   for step, garment in order {
     expect becomes_true(2s, () => tab.is_visible("{step} of 7 off"))
     expect tab.attribute(css(".torso > g:last-of-type"), "fill") == fill(garment)

@@ -12,6 +12,10 @@ pub const chosen_windows = [
 const sides = [200, 256, 320, 400, 480, 560, 625, 705, 835, 1100]
 pub const windows = chosen_windows.list() + sides.flat_map(wide => sides.map(tall => (wide, tall)))
 
+pub fn window_box(width: Int, height: Int) -> BoundingBox {
+  BoundingBox { x: 0.0, y: 0.0, width: F64(width), height: F64(height) }
+}
+
 pub fn is_within(inner: BoundingBox, outer: BoundingBox) -> Bool {
   outer.x <= inner.x
     and inner.x + inner.width <= outer.x + outer.width

@@ -5,6 +5,9 @@ import ../rules/garments { Garment }
 pub const milos_link = "/?traveler=milo&outfit=1"
 pub const milos_order = [Garment.blouse, :pajamas, :vest, :raincoat]
 
+// His list opens in this order.
+pub const milos_dealt_order = [Garment.pajamas, :raincoat, :blouse, :vest]
+
 // This tangles at step 3, on what glimpse 3 showed.
 pub const milos_mistake = [Garment.blouse, :pajamas, :raincoat, :vest]
 

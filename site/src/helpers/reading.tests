@@ -11,8 +11,13 @@ pub fn expect_introduction(tab: BrowserTab, traveler: Traveler, is_practice: Boo
   expect tab.is_visible("Practice") == is_practice
 }
 
+// The garments as the page names them.
+pub fn labels_of(garments: [Garment]) -> List<Text> { garments.map(garment => "{garment.label}") }
+
+// The garments that are named in a close-up.
 pub fn labels(tab: BrowserTab) -> List<Text> { tab.texts(css(".label text")) }
 
+// The player's order, from the top row down.
 pub fn rack(tab: BrowserTab) -> List<Text> { tab.texts(css(".rack .swatch")) }
 
 // Each clue, in the words that it's given in.

@@ -4,7 +4,7 @@ import ../rules/garments { Garment }
 import ../rules/packing { pack }
 import ../rules/travelers { Traveler }
 import ./outfits { milos_link }
-import ./reading { deal_in_address, heading, rack }
+import ./reading { deal_in_address, heading, labels_of, rack }
 
 pub fn open_game(address: Str) -> BrowserTab {
   tab = open_tab(address)
@@ -49,7 +49,7 @@ pub fn arrange(tab: BrowserTab, order: [Garment]) {
     tab.press("space")
   }
 
-  expect rack(tab) == order.map(garment => "{garment.label}")
+  expect rack(tab) == labels_of(order)
 }
 
 // Moves the top row down a place, and gives the list.
@@ -67,8 +67,8 @@ pub fn hand_in(tab: BrowserTab, order: [Garment]) {
   tab.click("Undress in this order")
 }
 
-pub fn wait_for_replay(tab: BrowserTab) {
-  expect becomes_true(30s, () => tab.is_visible("Fix my order"))
+pub fn wait_for_replay(tab: BrowserTab, within: Duration = 30s) {
+  expect becomes_true(within, () => tab.is_visible("Fix my order"))
 }
 
 pub fn tangle_and_return(tab: BrowserTab, order: [Garment], step: Int) {
@@ -82,6 +82,12 @@ pub fn tangle_and_return(tab: BrowserTab, order: [Garment], step: Int) {
 pub fn read_pass(tab: BrowserTab) -> List<Text> {
   wait_for(tab, "Cleared to board!")
   tab.texts(css(".pass p > *, .pass dl > :nth-child(4) dd"))
+}
+
+// The same, but gives its stars, name, city, layers, tangles and photos.
+pub fn read_whole_pass(tab: BrowserTab) -> List<Text> {
+  wait_for(tab, "Cleared to board!")
+  tab.texts(css(".pass dd, .pass .stars"))
 }
 
 pub fn board(tab: BrowserTab, order: [Garment]) {
