@@ -1,3 +1,4 @@
+// The question that comes before a round in progress is given up.
 import test_tabs { role, wait }
 import ./helpers/outfits { milos_link, milos_mistake, milos_order }
 import ./helpers/reading { deal_in_address, expect_introduction, heading, labels, rack }
@@ -71,4 +72,17 @@ test "choosing another traveler before the turn asks nothing, and uses up no go"
   expect_introduction(tab, :edna)
   tab.visit(milos_link)
   expect not tab.is_visible("Practice")
+}
+
+test "a traveler who's called up in the middle of a paused turn starts afresh" {
+  tab = open_milo()
+  tab.click("Turn around")
+  wait_for(tab, "Glimpse 2 of 3")
+  tab.click("Pause")
+  tab.click("Edna, 11 layers, 0 of 3 stars")
+  tab.click("Give up")
+  wait(10s)
+  expect_introduction(tab, :edna)
+  tab.click("Turn around")
+  wait_for(tab, "Glimpse 1 of 7")
 }

@@ -1,9 +1,10 @@
+// How a round comes back at a reload, and how it plays if it can't be saved or read.
 import test_tabs { css, wait }
-import ./helpers/outfits { ednas_link, milos_mistake, milos_order }
-import ./helpers/reading { deal_in_address, expect_introduction, heading, labels, rack }
+import ./helpers/outfits { milos_mistake, milos_order }
+import ./helpers/reading { heading, labels, rack }
 import ./helpers/steps {
-  arrange, hand_in, move_a_row, open_game, open_milo, read_pass, tangle_and_return, wait_for,
-  wait_for_replay, watch_the_turn,
+  arrange, hand_in, open_milo, read_pass, tangle_and_return, wait_for, wait_for_replay,
+  watch_the_turn,
 }
 
 with test_tabs
@@ -104,53 +105,4 @@ test "a saved round that can't be read starts again as practice, and the stars a
   tab.reload()
   hand_in(tab, milos_order)
   expect read_pass(tab) == ["Practice", "0"] and tab.is_visible("Milo, 4 layers, 1 of 3 stars")
-}
-
-test "the plain address returns to the round played last, though a link was opened since" {
-  set_time_limit(120s)
-  tab = open_game("/")
-  tab.click("Turn around")
-  expect tab.is_focused("Pause")
-  wait_for(tab, "What comes off first?")
-  moved = move_a_row(tab)
-  tab.reload()
-  expect rack(tab) == moved
-  tab.visit(ednas_link)
-  expect_introduction(tab, :edna)
-  tab.visit("/")
-  expect rack(tab) == moved
-
-  given_up = deal_in_address(tab)
-  tab.click("New outfit")
-  tab.click("Give up")
-  expect deal_in_address(tab) != given_up
-  tab.reload()
-  expect_introduction(tab, :milo)
-  tab.visit("/")
-  expect_introduction(tab, :milo)
-}
-
-test "a reload returns to its own tab's round, though another tab's was played since" {
-  set_time_limit(120s)
-  tab = open_game(each("/", "/?traveler=priya", "/?outfit=5"))
-  watch_the_turn(tab)
-  moved = move_a_row(tab)
-  edna = open_game(ednas_link)
-  edna.click("Turn around")
-  edna.close()
-  tab.reload()
-  expect rack(tab) == moved
-  tab.visit("/")
-  expect heading(tab) == "Glimpse 1 of 7"
-}
-
-test "once a round from the plain address has boarded, a reload brings the next in line" {
-  set_time_limit(120s)
-  tab = open_milo()
-  watch_the_turn(tab)
-  tab.visit("/")
-  hand_in(tab, milos_order)
-  expect read_pass(tab) == ["★★★", "0"]
-  tab.reload()
-  expect_introduction(tab, :priya)
 }

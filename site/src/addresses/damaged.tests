@@ -1,10 +1,10 @@
-// What's said of an address that can't be read.
+// What an address opens when a part of it can't be read, and what's said of that.
 import test_tabs
-import ./helpers/geometry { expect_readable, is_within, window_box }
-import ./helpers/outfits { ednas_link }
-import ./helpers/reading { expect_introduction, heading }
-import ./helpers/steps { board_any_outfit, choose, open_game }
-import ./rules/travelers { Traveler }
+import ../helpers/geometry { expect_readable, is_within, window_box }
+import ../helpers/outfits { ednas_link }
+import ../helpers/reading { expect_introduction, heading }
+import ../helpers/steps { board_any_outfit, choose, open_game }
+import ../rules/travelers { Traveler }
 
 with test_tabs
 
@@ -43,7 +43,8 @@ test "no damage to a part is guessed at, or passed over" {
   for query in [
     "traveler=", "traveler=Milo", "traveler=edna.", "traveler=%E0%A4", "outfit", "outfit=",
     "outfit=-1", "outfit=1%20", "outfit=1e3", "outfit=4294967296", "playing=", "playing=otto",
-    "playing=-1", "playing=otto-18731.", "playing=otto-1-2",
+    "playing=-1", "playing=otto-18731.", "playing=otto-1-2", "outfit=99999999999",
+    "traveler=nobody&outfit=-1",
   ] {
     tab.visit("/?{query}")
     expect_introduction(tab, :milo)

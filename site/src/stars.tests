@@ -1,6 +1,7 @@
-import test_tabs { becomes_true, css, wait }
+// The stars that a boarding earns, and how they are kept.
+import test_tabs { becomes_true, css }
 import ./helpers/outfits { milos_order }
-import ./helpers/reading { cloths, expect_introduction, heading, labels, rack }
+import ./helpers/reading { expect_introduction, heading, labels, rack }
 import ./helpers/steps {
   arrange, board, hand_in, open_game, open_milo, read_whole_pass, wait_for, wait_for_replay,
   watch_the_turn,
@@ -65,37 +66,4 @@ test "two tabs that board at the same time both keep their stars" {
     tab.reload()
     expect tab.texts(css(".queue .stars")) == ["★★★", "★★★", "☆☆☆", "☆☆☆", "☆☆☆"]
   }
-}
-
-test "a traveler who's called up in the middle of a paused turn starts afresh" {
-  tab = open_milo()
-  tab.click("Turn around")
-  wait_for(tab, "Glimpse 2 of 3")
-  tab.click("Pause")
-  tab.click("Edna, 11 layers, 0 of 3 stars")
-  tab.click("Give up")
-  wait(10s)
-  expect_introduction(tab, :edna)
-  tab.click("Turn around")
-  wait_for(tab, "Glimpse 1 of 7")
-}
-
-test "the challenge links to the outfit that was just played" {
-  set_time_limit(120s)
-  tab = open_milo()
-  board(tab, milos_order)
-  tab.click("Challenge a friend")
-  expect tab.is_visible("Link copied.")
-  expect tab.copied() is some(link)
-    and link.starts_with("http")
-    and link.ends_with("/?traveler=milo&outfit=1")
-  tab.click("New outfit")
-  watch_the_turn(tab)
-  expect cloths(tab, ".rack").size == 4
-    and cloths(tab, ".rack") != [:raincoat, :blouse, :pajamas, :vest]
-}
-
-test "a mangled link still gives a game" {
-  tab = open_game(each("/?traveler=nobody&outfit=-1", "/?outfit=99999999999", "/?outfit="))
-  expect_introduction(tab, :milo)
 }

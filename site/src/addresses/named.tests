@@ -1,28 +1,12 @@
-// Which outfit an address opens.
+// What a link opens, and any other address that names an outfit.
 import test_tabs { BrowserTab }
-import ./helpers/outfits { ednas_link }
-import ./helpers/reading { expect_introduction, labels, labels_of, rack }
-import ./helpers/steps { board_any_outfit, choose, move_a_row, open_game, wait_for, watch_the_turn }
-import ./rules/garments { Garment }
-import ./rules/packing { Deal, pack }
-import ./rules/travelers { Traveler }
+import ../helpers/outfits { ednas_link, milos_order }
+import ../helpers/reading { cloths, expect_introduction, labels, labels_of, rack }
+import ../helpers/steps { board, choose, open_game, open_milo, wait_for, watch_the_turn }
+import ../rules/garments { Garment }
+import ../rules/packing { Deal, pack }
 
 with test_tabs
-
-test "a tab that plays on as practice keeps its outfit at a reload" {
-  set_time_limit(120s)
-  first = open_game("/")
-  watch_the_turn(first)
-  as_dealt = rack(first)
-  second = open_game("/")
-  second.click("New outfit")
-  second.click("Give up")
-  expect move_a_row(first) != as_dealt
-  first.reload()
-  expect_introduction(first, :milo, is_practice: true)
-  first.click("Skip to the list")
-  expect rack(first) == as_dealt
-}
 
 test "a round's address gives a friend its outfit, and then gives it as practice" {
   set_time_limit(120s)
@@ -38,20 +22,6 @@ test "a round's address gives a friend its outfit, and then gives it as practice
   expect_introduction(tab, :otto, is_practice: true)
   tab.click("Skip to the list")
   expect rack(tab) == labels_of(as_dealt)
-}
-
-test "a reload at the pass deals by the traveler or the number that the tab was opened with" {
-  set_time_limit(180s)
-  (address, next) =
-    each(("/?playing=milo-1", Traveler.priya), ("/?outfit=3", :priya), ("/?traveler=milo", :milo))
-  tab = open_game(address)
-  board_any_outfit(tab)
-  tab.reload()
-  expect_introduction(tab, next)
-  if address == "/?outfit=3" {
-    watch_the_turn(tab)
-    expect rack(tab) == labels_of(pack(:priya, 3).rack)
-  }
 }
 
 // The tab has to be at an introduction or at its first glimpse.
@@ -98,4 +68,19 @@ test "an address that names an outfit opens it, whatever has been played" {
   }
 
   expect_outfit(tab, Deal { traveler: :otto, seed: 18731 })
+}
+
+test "the challenge links to the outfit that was just played" {
+  set_time_limit(120s)
+  tab = open_milo()
+  board(tab, milos_order)
+  tab.click("Challenge a friend")
+  expect tab.is_visible("Link copied.")
+  expect tab.copied() is some(link)
+    and link.starts_with("http")
+    and link.ends_with("/?traveler=milo&outfit=1")
+  tab.click("New outfit")
+  watch_the_turn(tab)
+  expect cloths(tab, ".rack").size == 4
+    and cloths(tab, ".rack") != [:raincoat, :blouse, :pajamas, :vest]
 }

@@ -1,10 +1,13 @@
-// What a reload gives once a traveler has been called to the gate.
+// What a tab's address becomes as it's played, and so what a reload gives.
 import test_tabs { BrowserTab }
-import ./helpers/outfits { ednas_link, milos_link }
-import ./helpers/reading { expect_introduction, rack }
-import ./helpers/steps { board, board_any_outfit, choose, open_game, open_milo, watch_the_turn }
-import ./rules/packing { pack }
-import ./rules/travelers { Traveler }
+import ../helpers/outfits { ednas_link, milos_link, milos_order }
+import ../helpers/reading { expect_introduction, heading, labels_of, rack }
+import ../helpers/steps {
+  board, board_any_outfit, choose, hand_in, move_a_row, open_game, open_milo, read_pass,
+  watch_the_turn,
+}
+import ../rules/packing { pack }
+import ../rules/travelers { Traveler }
 
 with test_tabs
 
@@ -70,4 +73,58 @@ test "a reload gives whoever was called from the pass" {
   board(tab, pack(:priya, 3).outfit.hidden)
   tab.click(button)
   expect_reloads_to_give(tab, called)
+}
+
+test "a tab that plays on as practice keeps its outfit at a reload" {
+  set_time_limit(120s)
+  first = open_game("/")
+  watch_the_turn(first)
+  as_dealt = rack(first)
+  second = open_game("/")
+  second.click("New outfit")
+  second.click("Give up")
+  expect move_a_row(first) != as_dealt
+  first.reload()
+  expect_introduction(first, :milo, is_practice: true)
+  first.click("Skip to the list")
+  expect rack(first) == as_dealt
+}
+
+test "a reload at the pass deals by the traveler or the number that the tab was opened with" {
+  set_time_limit(180s)
+  (address, next) =
+    each(("/?playing=milo-1", Traveler.priya), ("/?outfit=3", :priya), ("/?traveler=milo", :milo))
+  tab = open_game(address)
+  board_any_outfit(tab)
+  tab.reload()
+  expect_introduction(tab, next)
+  if address == "/?outfit=3" {
+    watch_the_turn(tab)
+    expect rack(tab) == labels_of(pack(:priya, 3).rack)
+  }
+}
+
+test "a reload returns to its own tab's round, though another tab's was played since" {
+  set_time_limit(120s)
+  tab = open_game(each("/", "/?traveler=priya", "/?outfit=5"))
+  watch_the_turn(tab)
+  moved = move_a_row(tab)
+  edna = open_game(ednas_link)
+  edna.click("Turn around")
+  edna.close()
+  tab.reload()
+  expect rack(tab) == moved
+  tab.visit("/")
+  expect heading(tab) == "Glimpse 1 of 7"
+}
+
+test "once a round from the plain address has boarded, a reload brings the next in line" {
+  set_time_limit(120s)
+  tab = open_milo()
+  watch_the_turn(tab)
+  tab.visit("/")
+  hand_in(tab, milos_order)
+  expect read_pass(tab) == ["★★★", "0"]
+  tab.reload()
+  expect_introduction(tab, :priya)
 }

@@ -1,12 +1,12 @@
-// Which round the plain address returns to.
+// What the plain address opens, and which round counts as played last.
 import test_tabs { wait }
-import ./helpers/outfits { ednas_link, milos_link, milos_mistake, milos_order }
-import ./helpers/reading { heading, labels_of, rack }
-import ./helpers/steps {
+import ../helpers/outfits { ednas_link, milos_link, milos_mistake, milos_order }
+import ../helpers/reading { deal_in_address, expect_introduction, heading, labels_of, rack }
+import ../helpers/steps {
   choose, hand_in, move_a_row, open_game, open_milo, read_pass, wait_for, wait_for_replay,
   watch_the_turn,
 }
-import ./rules/garments { Garment }
+import ../rules/garments { Garment }
 
 with test_tabs
 
@@ -104,4 +104,28 @@ test "a move makes its round the one played last, unless another tab has ended t
   play_edna()
   _ = move_a_row(tab)
   expect plain_address_gives() == if is_ended { ednas_round } else { "What comes off first?" }
+}
+
+test "the plain address returns to the round played last, though a link was opened since" {
+  set_time_limit(120s)
+  tab = open_game("/")
+  tab.click("Turn around")
+  expect tab.is_focused("Pause")
+  wait_for(tab, "What comes off first?")
+  moved = move_a_row(tab)
+  tab.reload()
+  expect rack(tab) == moved
+  tab.visit(ednas_link)
+  expect_introduction(tab, :edna)
+  tab.visit("/")
+  expect rack(tab) == moved
+
+  given_up = deal_in_address(tab)
+  tab.click("New outfit")
+  tab.click("Give up")
+  expect deal_in_address(tab) != given_up
+  tab.reload()
+  expect_introduction(tab, :milo)
+  tab.visit("/")
+  expect_introduction(tab, :milo)
 }
