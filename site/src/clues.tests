@@ -1,3 +1,4 @@
+// The clues that are kept beside the list.
 import test_tabs { css }
 import ./helpers/geometry { chosen_windows, is_within, window_box }
 import ./helpers/outfits { ednas_link, ednas_mistake, milos_mistake, milos_order }

@@ -1,3 +1,4 @@
+// The marks on rows that break a clue.
 import test_tabs { BrowserTab, css }
 import ./helpers/geometry { chosen_windows, is_within }
 import ./helpers/outfits {

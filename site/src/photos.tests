@@ -1,3 +1,4 @@
+// Taking photos in the turn.
 import test_tabs { BrowserTab, css, wait }
 import ./helpers/geometry { chosen_windows }
 import ./helpers/outfits { ednas_link, milos_link, milos_order }

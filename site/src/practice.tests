@@ -1,6 +1,6 @@
+// An outfit that has been played before.
 import test_tabs { css }
 import ./helpers/outfits { milos_link, milos_mistake, milos_order }
-import ./helpers/reading { heading }
 import ./helpers/steps {
   board, hand_in, open_game, open_milo, read_pass, tangle_and_return, wait_for_replay,
   watch_the_turn,
@@ -23,28 +23,6 @@ test "an outfit that has been boarded opens as practice, which saves no stars" {
   expect read_pass(tab) == ["Practice", "0"] and tab.is_visible("Milo, 4 layers, 2 of 3 stars")
   tab.click("New outfit")
   expect not tab.is_visible("Practice")
-}
-
-test "a tangle in either tab counts, and only the first boarding earns stars" {
-  set_time_limit(120s)
-  first = open_milo()
-  watch_the_turn(first)
-  second = open_milo()
-  expect heading(second) == "What comes off first?"
-  hand_in(first, milos_mistake)
-  wait_for_replay(first)
-  hand_in(second, milos_order)
-  expect read_pass(second) == ["★★☆", "1"] and second.is_visible("Milo, 4 layers, 2 of 3 stars")
-  first.click("Fix my order")
-  hand_in(first, milos_order)
-  expect read_pass(first) == ["Practice", "1"] and first.is_visible("Milo, 4 layers, 2 of 3 stars")
-}
-
-test "a tab that has heard nothing of a boarding still knows that it's practice" {
-  tab = open_milo()
-  tab.store(:local, "outfit/milo-1", `{"goes_ended":1,"tangles":0}`, is_heard: false)
-  board(tab, milos_order)
-  expect read_pass(tab) == ["Practice", "0"]
 }
 
 test "a first go is one go with its tangles counted once, at its link or its round's address" {

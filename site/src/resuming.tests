@@ -70,15 +70,6 @@ test "a right order can be handed in after a reload, and then boards after anoth
   expect read_pass(tab) == ["★★★", "0"] and tab.is_visible("Milo, 4 layers, 3 of 3 stars")
 }
 
-test "a second tab keeps up with the turn, and gives no second look" {
-  (first, second) = (open_milo(), open_milo())
-  first.click("Turn around")
-  wait_for(first, "Glimpse 3 of 3")
-  expect heading(second) == "Glimpse 3 of 3" and second.is_visible("Resume")
-  wait_for(first, "What comes off first?")
-  expect heading(second) == "What comes off first?"
-}
-
 test "the game plays, and counts its tangles, when the browser can't save" {
   set_time_limit(120s)
   tab = open_milo()

@@ -1,3 +1,4 @@
+// "Skip to the list".
 import test_tabs { BrowserTab, css, open_blank_tab }
 import ./helpers/geometry { expect_readable, is_within, window_box }
 import ./helpers/outfits { ednas_link, milos_dealt_order, milos_link, milos_mistake, milos_order }

@@ -1,3 +1,4 @@
+// Arranging the list, and what comes of an order that's handed in.
 import test_tabs { becomes_true, css, wait }
 import ./helpers/outfits { milos_dealt_order, milos_mistake, milos_order }
 import ./helpers/reading { cloths, fill, heading, labels, labels_of, rack }

@@ -1,8 +1,10 @@
-// Which order a reload returns to, when one outfit is open in two tabs.
+// How tabs that have one outfit open keep in step, and which order a reload returns to.
 import test_tabs { BrowserTab, wait }
 import ./helpers/outfits { milos_mistake, milos_order }
 import ./helpers/reading { clues, heading, labels_of, rack }
-import ./helpers/steps { arrange, hand_in, open_milo, read_pass, wait_for_replay, watch_the_turn }
+import ./helpers/steps {
+  arrange, board, hand_in, open_milo, read_pass, wait_for, wait_for_replay, watch_the_turn,
+}
 
 with test_tabs
 
@@ -51,4 +53,35 @@ test "a right order that was handed in boards, though an older tab has since rea
   expect heading(older) == "Here goes…"
   expect rack(older) == labels_of(milos_order)
   expect read_pass(older) == ["★★☆", "1"]
+}
+
+test "a second tab keeps up with the turn, and gives no second look" {
+  (first, second) = (open_milo(), open_milo())
+  first.click("Turn around")
+  wait_for(first, "Glimpse 3 of 3")
+  expect heading(second) == "Glimpse 3 of 3" and second.is_visible("Resume")
+  wait_for(first, "What comes off first?")
+  expect heading(second) == "What comes off first?"
+}
+
+test "a tangle in either tab counts, and only the first boarding earns stars" {
+  set_time_limit(120s)
+  first = open_milo()
+  watch_the_turn(first)
+  second = open_milo()
+  expect heading(second) == "What comes off first?"
+  hand_in(first, milos_mistake)
+  wait_for_replay(first)
+  hand_in(second, milos_order)
+  expect read_pass(second) == ["★★☆", "1"] and second.is_visible("Milo, 4 layers, 2 of 3 stars")
+  first.click("Fix my order")
+  hand_in(first, milos_order)
+  expect read_pass(first) == ["Practice", "1"] and first.is_visible("Milo, 4 layers, 2 of 3 stars")
+}
+
+test "a tab that has heard nothing of a boarding still knows that it's practice" {
+  tab = open_milo()
+  tab.store(:local, "outfit/milo-1", `{"goes_ended":1,"tangles":0}`, is_heard: false)
+  board(tab, milos_order)
+  expect read_pass(tab) == ["Practice", "0"]
 }
