@@ -1,13 +1,23 @@
 // The question that comes before a round in progress is given up.
-import test_tabs { role, wait }
+import test_tabs { css, role, wait }
 import ./helpers/outfits { milos_link, milos_mistake, milos_order }
 import ./helpers/reading { deal_in_address, expect_introduction, heading, labels, rack }
 import ./helpers/steps {
-  arrange, board, hand_in, open_milo, read_pass, wait_for, wait_for_replay, watch_the_turn,
+  arrange, board, choose, hand_in, open_game, open_milo, read_pass, wait_for, wait_for_replay,
+  watch_the_turn,
 }
 import ./rules/packing { Deal }
 
 with test_tabs
+
+test "the question names the traveler whose round would end, and has two answers" {
+  tab = open_game("/?traveler=priya&outfit=3")
+  tab.click("Turn around")
+  choose(tab, :otto)
+  expect tab.is_visible("Give up this round?")
+  expect tab.is_visible("You could play Priya's outfit again only as practice.")
+  expect tab.texts(css("dialog button")) == ["Keep playing", "Give up"]
+}
 
 test "a portrait asks before it ends a round, and an outfit that's given up becomes practice" {
   set_time_limit(120s)

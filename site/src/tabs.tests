@@ -3,7 +3,8 @@ import test_tabs { BrowserTab, wait }
 import ./helpers/outfits { milos_mistake, milos_order }
 import ./helpers/reading { clues, heading, labels_of, rack }
 import ./helpers/steps {
-  arrange, board, hand_in, open_milo, read_pass, wait_for, wait_for_replay, watch_the_turn,
+  arrange, board, hand_in, move_a_row, open_milo, read_pass, wait_for, wait_for_replay,
+  watch_the_turn,
 }
 
 with test_tabs
@@ -84,4 +85,23 @@ test "a tab that has heard nothing of a boarding still knows that it's practice"
   tab.store(:local, "outfit/milo-1", `{"goes_ended":1,"tangles":0}`, is_heard: false)
   board(tab, milos_order)
   expect read_pass(tab) == ["Practice", "0"]
+}
+
+test "a move gives way to an order that a closed tab handed in" {
+  set_time_limit(120s)
+  first = open_milo()
+  watch_the_turn(first)
+  second = open_milo()
+  hand_in(first, milos_mistake)
+  expect heading(first) == "Here goes…"
+  first.close()
+  _ = move_a_row(second)
+  second.reload()
+  expect heading(second) == "Here goes…"
+  wait_for(second, "Tangled at step 3!")
+  wait_for_replay(second)
+  second.click("Fix my order")
+  expect rack(second) == labels_of(milos_mistake)
+  hand_in(second, milos_order)
+  expect read_pass(second) == ["★★☆", "1"]
 }

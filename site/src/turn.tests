@@ -1,5 +1,5 @@
 // The turn: its glimpses, its buttons and its camera.
-import test_tabs { BrowserTab, css, open_blank_tab, wait }
+import test_tabs { BrowserTab, becomes_true, css, open_blank_tab, wait }
 import ./helpers/reading { fill, heading, labels }
 import ./helpers/steps { open_milo, wait_for }
 import ./rules/garments { Garment }
@@ -49,6 +49,21 @@ test "a glimpse waits while the game is paused or the tab is hidden" {
   wait(1s)
   expect heading(tab) == "Glimpse 1 of 3"
   wait_for(tab, "Glimpse 2 of 3")
+}
+
+test "a pause between two glimpses shows neither, and the turn goes on to the next" {
+  tab = open_milo()
+  tab.click("Turn around")
+  wait_for(tab, "Glimpse 1 of 3")
+  wait_for(tab, "Turning…")
+  tab.click("Pause")
+  wait(1m)
+  expect heading(tab) == "Paused" and labels(tab).is_empty()
+  expect tab.is_disabled("Take a photo") and tab.is_disabled("Got it")
+  tab.click("Resume")
+  expect heading(tab) == "Turning…"
+  expect becomes_true(2s, () => heading(tab) != "Turning…")
+  expect heading(tab) == "Glimpse 2 of 3"
 }
 
 test "a glimpse can be skipped, but not before there's been time to see it" {

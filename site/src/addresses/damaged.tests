@@ -2,25 +2,23 @@
 import test_tabs
 import ../helpers/geometry { expect_readable, is_within, window_box }
 import ../helpers/outfits { ednas_link }
-import ../helpers/reading { expect_introduction, heading }
+import ../helpers/reading { damaged_link_sentence, expect_introduction, heading }
 import ../helpers/steps { board_any_outfit, choose, open_game }
 import ../rules/travelers { Traveler }
 
 with test_tabs
 
-const sentence = "That link didn't work, so this is another outfit."
-
 test "a link with a period on its end says that it didn't work, in sight on a small phone" {
   tab = open_game("/?traveler=milo&outfit=1.")
   tab.resize(360, 640)
   expect_introduction(tab, :milo)
-  expect tab.is_visible(sentence)
+  expect tab.is_visible(damaged_link_sentence)
   for part in [".link-note", ".steps"] { expect_readable(tab, part) }
   window = window_box(360, 640)
   expect is_within(tab.bounding_box("Turn around"), window)
   choose(tab, :priya)
   expect_introduction(tab, :priya)
-  expect not tab.is_visible(sentence)
+  expect not tab.is_visible(damaged_link_sentence)
 }
 
 // A part of an address, and whether it can be read. The first of each leaves it out.
@@ -34,7 +32,7 @@ test "the introduction says that a link didn't work just when a part of it can't
   query = parts.map(part => part.0).filter(part => part != "").join("&")
   tab = open_game("/?{query}")
   expect tab.is_visible("Turn around")
-  expect tab.is_visible(sentence) == parts.any(part => not part.1)
+  expect tab.is_visible(damaged_link_sentence) == parts.any(part => not part.1)
 }
 
 test "no damage to a part is guessed at, or passed over" {
@@ -48,7 +46,7 @@ test "no damage to a part is guessed at, or passed over" {
   ] {
     tab.visit("/?{query}")
     expect_introduction(tab, :milo)
-    expect tab.is_visible(sentence)
+    expect tab.is_visible(damaged_link_sentence)
   }
 }
 
@@ -58,7 +56,7 @@ test "the sentence lasts until another traveler is called, and no reload brings 
     choose(tab, traveler)
     for _ in 0..2 {
       expect_introduction(tab, traveler)
-      expect tab.is_visible(sentence) == (traveler == :milo)
+      expect tab.is_visible(damaged_link_sentence) == (traveler == :milo)
       tab.reload()
     }
   }
@@ -67,11 +65,11 @@ test "the sentence lasts until another traveler is called, and no reload brings 
 test "the sentence goes with the turn, and a reload at the pass doesn't bring it back" {
   set_time_limit(120s)
   tab = open_game("/?traveler=milo&outfit=1.")
-  expect tab.is_visible(sentence)
+  expect tab.is_visible(damaged_link_sentence)
   board_any_outfit(tab)
   tab.reload()
   expect_introduction(tab, :milo)
-  expect not tab.is_visible(sentence)
+  expect not tab.is_visible(damaged_link_sentence)
 }
 
 test "an address with no part that can be read returns to the round played last" {

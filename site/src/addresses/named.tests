@@ -1,7 +1,9 @@
 // What a link opens, and any other address that names an outfit.
 import test_tabs { BrowserTab }
-import ../helpers/outfits { ednas_link, milos_order }
-import ../helpers/reading { cloths, expect_introduction, labels, labels_of, rack }
+import ../helpers/outfits { ednas_link, milos_dealt_order, milos_link, milos_order }
+import ../helpers/reading {
+  cloths, damaged_link_sentence, expect_introduction, labels, labels_of, rack,
+}
 import ../helpers/steps { board, choose, open_game, open_milo, wait_for, watch_the_turn }
 import ../rules/garments { Garment }
 import ../rules/packing { Deal, pack }
@@ -83,4 +85,22 @@ test "the challenge links to the outfit that was just played" {
   watch_the_turn(tab)
   expect cloths(tab, ".rack").size == 4
     and cloths(tab, ".rack") != [:raincoat, :blouse, :pajamas, :vest]
+}
+
+test "a link outranks the round beside it, and the address is then just the link" {
+  set_time_limit(120s)
+  tab = open_game("{milos_link}&playing=otto-18731&ref=chat")
+  expect_introduction(tab, :milo)
+  expect not tab.is_visible(damaged_link_sentence)
+  watch_the_turn(tab)
+  expect rack(tab) == labels_of(milos_dealt_order) and tab.address() == milos_link
+}
+
+test "the challenge is a whole link, though boarding has left the address plain" {
+  set_time_limit(120s)
+  tab = open_game("/?playing=milo-1")
+  board(tab, milos_order)
+  expect tab.address() == "/"
+  tab.click("Challenge a friend")
+  expect tab.copied() is some(link) and link.starts_with("http") and link.ends_with(milos_link)
 }

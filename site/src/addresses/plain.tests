@@ -7,8 +7,20 @@ import ../helpers/steps {
   watch_the_turn,
 }
 import ../rules/garments { Garment }
+import ../rules/travelers { Traveler }
 
 with test_tabs
+
+test "the plain address introduces the first traveler who has no stars, or else Edna" {
+  (scores, next) = each(
+    (`{"stars":{"milo":3,"otto":1}}`, Traveler.priya),
+    (`{"stars":{"milo":3,"priya":2,"otto":1,"zuri":2,"edna":3}}`, :edna),
+  )
+  tab = open_game("/")
+  tab.store(:local, "scores", scores)
+  tab.visit("/")
+  expect_introduction(tab, next)
+}
 
 test "a paused round that's only looked at leaves the plain address alone, until it's resumed" {
   set_time_limit(120s)

@@ -1,12 +1,12 @@
 // What a tab's address becomes as it's played, and so what a reload gives.
 import test_tabs { BrowserTab }
 import ../helpers/outfits { ednas_link, milos_link, milos_order }
-import ../helpers/reading { expect_introduction, heading, labels_of, rack }
+import ../helpers/reading { deal_in_address, expect_introduction, heading, labels_of, rack }
 import ../helpers/steps {
   board, board_any_outfit, choose, hand_in, move_a_row, open_game, open_milo, read_pass,
   watch_the_turn,
 }
-import ../rules/packing { pack }
+import ../rules/packing { Deal, pack }
 import ../rules/travelers { Traveler }
 
 with test_tabs
@@ -127,4 +127,21 @@ test "once a round from the plain address has boarded, a reload brings the next 
   expect read_pass(tab) == ["★★★", "0"]
   tab.reload()
   expect_introduction(tab, :priya)
+}
+
+test "a reload at the pass gives a round that was played while the traveler undressed" {
+  set_time_limit(120s)
+  milo = open_game("/?playing=milo-1")
+  watch_the_turn(milo)
+  hand_in(milo, milos_order)
+  expect heading(milo) == "Here goes…"
+  milo.hide()
+  edna = open_game(ednas_link)
+  edna.click("Turn around")
+  edna.close()
+  milo.show()
+  expect read_pass(milo) == ["★★★", "0"]
+  milo.reload()
+  expect heading(milo) == "Glimpse 1 of 7" and milo.is_visible("Resume")
+  expect deal_in_address(milo) == Deal { traveler: :edna, seed: 7 }
 }

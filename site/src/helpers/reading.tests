@@ -4,6 +4,8 @@ import ../rules/garments { Garment }
 import ../rules/packing { Deal }
 import ../rules/travelers { Traveler }
 
+pub const damaged_link_sentence = "That link didn't work, so this is another outfit."
+
 pub fn heading(tab: BrowserTab) -> Text { tab.texts(css("h2")).join("|") }
 
 pub fn expect_introduction(tab: BrowserTab, traveler: Traveler, is_practice: Bool = false) {
