@@ -20,7 +20,7 @@ pub live traveler = @deal.traveler
 pub live round = @go.playback.round
 pub live is_paused = @go.playback.is_paused
 pub live progress = @go.playback.progress()
-pub live can_skip = @go.playback.can_skip()
+pub live can_end_glimpse = @go.playback.can_end_glimpse()
 pub live can_skip_turn = @go.can_skip_turn()
 pub live tangles = @go.tangles
 pub live clues = @go.clues
@@ -122,7 +122,7 @@ pub fn take_photo() { press((edit record) => @go.take_photo(edit record)) }
 pub fn toggle_pause() { press((edit _) => @go.toggle_pause()) }
 
 fn save_score(boarded: Traveler, earned: Int) {
-  @saved_scores.change(it => it.record(boarded, earned))
+  @saved_scores.change(it => it.keep_best(boarded, earned))
 }
 
 task run_clock {

@@ -211,7 +211,7 @@ test "the whole introduction is in sight in any window, with the traveler beside
 
   // Priya's is the longest name, and practice adds a line, and a button or a hint. A damaged link
   // adds another.
-  (traveler, is_practice, can_skip, damage) = each(
+  (traveler, is_practice, can_skip_turn, damage) = each(
     ("edna", false, false, ""),
     ("priya", true, false, ""),
     ("priya", true, true, ""),
@@ -223,12 +223,12 @@ test "the whole introduction is in sight in any window, with the traveler beside
     tab.store(
       :local,
       "outfit/{traveler}-7",
-      `{"goes_ended":1,"tangles":0,"is_turn_seen":` + "{can_skip}" + `}`,
+      `{"goes_ended":1,"tangles":0,"is_turn_seen":` + "{can_skip_turn}" + `}`,
     )
   }
 
   expect tab.is_visible("Practice") == is_practice
-    and tab.is_visible("Skip to the list") == can_skip
+    and tab.is_visible("Skip to the list") == can_skip_turn
     and tab.is_visible(css(".link-note")) == (damage != "")
   for (width, height) in windows {
     tab.resize(width, height)

@@ -66,7 +66,7 @@ test "a pause between two glimpses shows neither, and the turn goes on to the ne
   expect heading(tab) == "Glimpse 2 of 3"
 }
 
-test "a glimpse can be skipped, but not before there's been time to see it" {
+test "a glimpse can be ended early, but not before there's been time to see it" {
   tab = open_milo()
   tab.click("Turn around")
   tab.press_in("Got it", "enter")
@@ -79,7 +79,7 @@ test "a glimpse can be skipped, but not before there's been time to see it" {
   expect heading(tab) == "Turning…"
 }
 
-test "a glimpse that's paused at once can be skipped when it's been studied" {
+test "a glimpse that's paused at once can be ended when it's been studied" {
   tab = open_milo()
   tab.click("Turn around")
   wait_for(tab, "Glimpse 1 of 3")

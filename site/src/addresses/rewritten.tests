@@ -100,7 +100,7 @@ test "a reload at the pass deals by the traveler or the number that the tab was 
   expect_introduction(tab, next)
   if address == "/?outfit=3" {
     watch_the_turn(tab)
-    expect rack(tab) == labels_of(pack(:priya, 3).rack)
+    expect rack(tab) == labels_of(pack(:priya, 3).dealt_order)
   }
 }
 

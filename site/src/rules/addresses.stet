@@ -7,13 +7,13 @@ import ./travelers { Traveler }
 pub data Address { traveler: Traveler?, seed: u32?, playing: Deal?, is_damaged: Bool = false }
 
 // Takes the parameters `traveler`, `outfit` and `playing`.
-pub fn Address.read(name: Text?, digits: Text?, round: Text?) -> Address {
+pub fn Address.read(name: Text?, digits: Text?, deal_name: Text?) -> Address {
   traveler = Traveler.from_name(name else "")
   seed = read_seed(digits else "")
-  playing = Deal.from_name(round else "")
+  playing = Deal.from_name(deal_name else "")
   is_damaged = (name is not none and traveler is none)
     or (digits is not none and seed is none)
-    or (round is not none and playing is none)
+    or (deal_name is not none and playing is none)
   Address { traveler, seed, playing, is_damaged }
 }
 

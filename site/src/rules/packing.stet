@@ -22,11 +22,11 @@ pub fn Deal.from_name(name: Str) -> Deal? {
   Deal { traveler: try Traveler.from_name(traveler), seed: try read_seed(try digits) }
 }
 
-// `rack` is the order in which the garments are first listed.
-pub type Puzzle { pub readonly outfit: Outfit, pub readonly rack: List<Garment> }
-  claim is_permutation(@rack, @outfit.hidden)
+// `dealt_order` is what the list first opens with.
+pub type Puzzle { pub readonly outfit: Outfit, pub readonly dealt_order: List<Garment> }
+  claim is_permutation(@dealt_order, @outfit.hidden)
   // Nobody wins by leaving the list as it is.
-  claim first_tangle(@rack, @outfit.glimpses) is not none
+  claim first_tangle(@dealt_order, @outfit.glimpses) is not none
 
 pub fn pack(traveler: Traveler, seed: u32) -> Puzzle {
   claim every garment in result.outfit.hidden {
@@ -43,11 +43,11 @@ pub fn pack(traveler: Traveler, seed: u32) -> Puzzle {
   var rng = random.stream(seed, Int(traveler))
   loop {
     outfit = dress(traveler, edit rng)
-    var rack = copy outfit.hidden
-    rng.shuffle(edit rack)
+    var dealt_order = copy outfit.hidden
+    rng.shuffle(edit dealt_order)
     if is_worth_playing(outfit, traveler.depth)
-        and first_tangle(rack, outfit.glimpses) is not none {
-      return Puzzle { outfit, rack }
+        and first_tangle(dealt_order, outfit.glimpses) is not none {
+      return Puzzle { outfit, dealt_order }
     }
   }
 }

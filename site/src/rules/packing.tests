@@ -31,7 +31,7 @@ test "every link goes on dealing the outfit that it always has" {
   for traveler in Traveler.all {
     for seed in [u32(0), 1, 7, 999_999, 4_294_967_295] {
       puzzle = pack(traveler, seed)
-      for garment in puzzle.outfit.hidden + puzzle.rack { deals.add("{garment.name} ") }
+      for garment in puzzle.outfit.hidden + puzzle.dealt_order { deals.add("{garment.name} ") }
       for glimpse in puzzle.outfit.glimpses {
         deals.add("{glimpse.spot.name}: {glimpse.layers.map(it => it.name).join(" ")}\n")
       }

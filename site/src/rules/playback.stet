@@ -3,7 +3,7 @@ import ./bookmarks { Bookmark }
 import ./outfits { Outfit }
 import ./round { Command, Round, way_out }
 
-// A glimpse can't be skipped until it has been on screen for this long.
+// A glimpse can't be ended by "Got it" until it has been on screen for this long.
 const shortest_look = 800ms
 
 // A longer gap between frames counts as this long, so a glimpse can't run out unseen while the tab
@@ -34,17 +34,18 @@ fn duration(round: Round) -> Duration? {
 }
 
 // `elapsed` is how much of the phase's duration has been used up. That stands still during a pause,
-// but `wait_to_skip` goes on counting down, since a paused glimpse is still on screen.
+// but `look_left`, which is the rest of the shortest look, goes on counting down, since a paused
+// glimpse is still on screen.
 pub type Playback {
   pub readonly round: Round,
   pub readonly is_paused: Bool = false,
   elapsed: Duration = 0s,
-  wait_to_skip: Duration = shortest_look,
+  look_left: Duration = shortest_look,
 }
 
 pub fn Playback.new(round: Round) -> Playback {
   claim result.round == round and not result.is_paused
-  claim result.elapsed == 0s and result.wait_to_skip == 800ms
+  claim result.elapsed == 0s and result.look_left == 800ms
 
   Playback { round }
 }
@@ -58,7 +59,7 @@ pub fn Playback.resume(outfit: Outfit, bookmark: Bookmark) -> Playback? {
   claim if result is some(back) {
     Round.resume(outfit, bookmark) == back.round
       and back.is_paused == back.round.phase.is_watching()
-      and back.wait_to_skip == 800ms
+      and back.look_left == 800ms
   }
 
   round = try Round.resume(outfit, bookmark)
@@ -72,10 +73,10 @@ pub fn Playback.progress(self) -> F64 {
   duration(@round).map(whole => @elapsed.float_seconds() / whole.float_seconds()) else 0.0
 }
 
-pub fn Playback.can_skip(self) -> Bool { @round.phase == :showing and @wait_to_skip == 0s }
+pub fn Playback.can_end_glimpse(self) -> Bool { @round.phase == :showing and @look_left == 0s }
 
 pub fn Playback.needs_frames(self) -> Bool {
-  duration(@round) is not none and (not @is_paused or @wait_to_skip != 0s)
+  duration(@round) is not none and (not @is_paused or @look_left != 0s)
 }
 
 pub fn Playback.toggle_pause(edit self) { @is_paused = not @is_paused }
@@ -88,7 +89,7 @@ fn after(take round: Round, command: Command) -> Round {
 // The player can hurry nothing on the clock but a glimpse, and only once they've had time to see
 // it.
 pub fn Playback.play(edit self, command: Command) {
-  spec has_had_a_look = old @round.phase == :showing and old @wait_to_skip == 0s
+  spec has_had_a_look = old @round.phase == :showing and old @look_left == 0s
   claim if command == :carry_on and not has_had_a_look {
     self == old self
   } else {
@@ -97,7 +98,7 @@ pub fn Playback.play(edit self, command: Command) {
 
   claim self == if @round == old @round { old self } else { Playback(@round) }
 
-  if command == :carry_on and not @can_skip() { return }
+  if command == :carry_on and not @can_end_glimpse() { return }
   next = after(@round, command)
   if next != @round { self = Playback(next) }
 }
@@ -117,7 +118,7 @@ pub fn Playback.tick(edit self, gap: Duration) {
 
   // Every frame that shows a glimpse is time to see it.
   claim if @round == old @round and @round.phase == :showing {
-    @wait_to_skip == max(0s, old @wait_to_skip - gap.clamp(0s, 250ms))
+    @look_left == max(0s, old @look_left - gap.clamp(0s, 250ms))
   }
 
   // Nothing is missed by asking for frames only while they're needed.
@@ -125,7 +126,7 @@ pub fn Playback.tick(edit self, gap: Duration) {
 
   whole = duration(@round) else return
   on_screen = gap.clamp(0s, longest_frame)
-  @wait_to_skip = max(0s, @wait_to_skip - on_screen)
+  @look_left = max(0s, @look_left - on_screen)
   if @is_paused { return }
   @elapsed += on_screen
   if @elapsed >= whole { self = Playback(after(@round, :carry_on)) }

@@ -22,7 +22,7 @@ test "a turn comes back paused, at the glimpse that was showing or was coming ne
   (frames, number, progress) =
     each((0, 1, 0.0), (8, 1, 0.0), (23, 1, 0.9375), (24, 2, 0.0), (36, 2, 0.25), (71, 3, 0.9375))
   back = reload(after_quarter_seconds(frames))
-  expect back.is_paused and not back.can_skip() and back.progress() == progress
+  expect back.is_paused and not back.can_end_glimpse() and back.progress() == progress
   expect back.round.close_up() == back.round.outfit.glimpses[number - 1]
 }
 

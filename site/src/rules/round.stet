@@ -57,9 +57,9 @@ fn is_caught(answer: [Garment], seen: [Glimpse], step: Int) -> Bool {
 
 pub fn Round.new(puzzle: Puzzle) -> Round {
   claim result.seen.is_empty() and result.phase == :ready
-  claim result.outfit == puzzle.outfit and result.answer == puzzle.rack
+  claim result.outfit == puzzle.outfit and result.answer == puzzle.dealt_order
 
-  Round { outfit: puzzle.outfit, answer: puzzle.rack, wrong_order: puzzle.rack }
+  Round { outfit: puzzle.outfit, answer: puzzle.dealt_order, wrong_order: puzzle.dealt_order }
 }
 
 pub fn Round.is_turn_seen(self) -> Bool { @seen.size == @outfit.glimpses.size }

@@ -7,7 +7,7 @@ Scores is Json
 
 pub fn Scores.best(self, traveler: Traveler) -> Int { @stars.get(traveler.name) else 0 }
 
-pub fn Scores.record(edit self, traveler: Traveler, stars: Int) {
+pub fn Scores.keep_best(edit self, traveler: Traveler, stars: Int) {
   claim @best(traveler) == max(stars, old @best(traveler))
   claim every other: Traveler { other == traveler or @best(other) == (old self).best(other) }
 

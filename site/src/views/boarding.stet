@@ -2,6 +2,7 @@
 import ../art/flat { Swatch }
 import ../game
 import ../rules/counting { count_all_orders, count_good_orders }
+import ./badges { Practice, Stars }
 import ./challenge { Challenge }
 import ./more { LongSheet }
 
@@ -48,14 +49,4 @@ view Pass() {
       <div><dt>"Photos"</dt><dd>{game.clues.photos.size}</dd></div>
     </dl>
   </div>
-}
-
-pub view Practice() { <b class="practice">"Practice"</b> }
-
-pub view Stars(count: Int) {
-  <span class="stars" role="img" aria-label="{count} of 3 stars">
-    for star in 1..=3 {
-      if star <= count { "★" } else { "☆" }
-    }
-  </span>
 }

@@ -2,7 +2,7 @@
 import ../art/head { Portrait }
 import ../game
 import ../rules/travelers { Traveler }
-import ./boarding { Stars }
+import ./badges { Stars }
 
 pub view Queue() {
   <div class="queue" role="group" aria-label="Travelers">

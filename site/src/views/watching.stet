@@ -1,7 +1,7 @@
 // The panel before and during the turn.
 import icons { Icon }
 import ../game
-import ./boarding { Practice }
+import ./badges { Practice }
 import ./words { describe }
 
 pub view Introduction() {
@@ -97,7 +97,11 @@ pub view Watching() {
         <Icon name={icons.pause}/>"Pause"
       }
     </button>
-    <button class="primary" aria-disabled={not game.can_skip} on.click={game.play(:carry_on)}>
+    <button
+      class="primary"
+      aria-disabled={not game.can_end_glimpse}
+      on.click={game.play(:carry_on)}
+    >
       "Got it"<Icon name={icons.arrow_right}/>
     </button>
   </footer>
