@@ -3,8 +3,8 @@ import router
 import storage
 import widgets/dialog
 import ./rules/addresses { Address }
+import ./rules/deals { Deal }
 import ./rules/goes { Go, Record }
-import ./rules/packing { Deal }
 import ./rules/round { Command }
 import ./rules/scores { Scores }
 import ./rules/travelers { Traveler }

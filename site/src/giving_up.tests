@@ -6,7 +6,7 @@ import ./helpers/steps {
   arrange, board, choose, hand_in, open_game, open_milo, read_pass, wait_for, wait_for_replay,
   watch_the_turn,
 }
-import ./rules/packing { Deal }
+import ./rules/deals { Deal }
 
 with test_tabs
 

@@ -1,8 +1,8 @@
 // What the browser keeps of each outfit. Each has a key of its own, so that tabs with different
 // outfits can't undo each other's saves, and one that's damaged takes no other with it.
 import json
+import ./rules/deals { Deal }
 import ./rules/goes { Record }
-import ./rules/packing { Deal }
 import ./rules/travelers { Traveler }
 
 const last_played_key = "last-played"

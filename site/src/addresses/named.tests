@@ -5,8 +5,9 @@ import ../helpers/reading {
   cloths, damaged_link_sentence, expect_introduction, labels, labels_of, rack,
 }
 import ../helpers/steps { board, choose, open_game, open_milo, wait_for, watch_the_turn }
+import ../rules/deals { Deal }
 import ../rules/garments { Garment }
-import ../rules/packing { Deal, pack }
+import ../rules/packing { pack }
 
 with test_tabs
 

@@ -6,7 +6,8 @@ import ../helpers/steps {
   board, board_any_outfit, choose, hand_in, move_a_row, open_game, open_milo, read_pass,
   watch_the_turn,
 }
-import ../rules/packing { Deal, pack }
+import ../rules/deals { Deal }
+import ../rules/packing { pack }
 import ../rules/travelers { Traveler }
 
 with test_tabs

@@ -1,7 +1,7 @@
 // What a tab shows, in a form that a test can compare.
 import test_tabs { BrowserTab, css }
+import ../rules/deals { Deal }
 import ../rules/garments { Garment }
-import ../rules/packing { Deal }
 import ../rules/travelers { Traveler }
 
 pub const damaged_link_sentence = "That link didn't work, so this is another outfit."

@@ -1,5 +1,5 @@
 // What the page's address asks for.
-import ./packing { Deal, read_seed }
+import ./deals { Deal, read_seed }
 import ./travelers { Traveler }
 
 // A traveler and a seed together are a link. A tab that wasn't opened by one has its own outfit in

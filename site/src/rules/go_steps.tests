@@ -1,8 +1,8 @@
 // The steps by which a test plays a go at Milo's outfit, with no page.
 import ../helpers/outfits { milos_mistake }
+import ./deals { Deal }
 import ./garments { Garment }
 import ./goes { Go, Record }
-import ./packing { Deal }
 
 // Each of these tangles on an overlap that the ones before it left no clue about.
 pub const mistakes = [

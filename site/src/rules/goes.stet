@@ -2,9 +2,10 @@
 import json { Json }
 import ./bookmarks { Bookmark, Cause }
 import ./clues { Clue, Clues, are_true, breaks_a_clue, includes, lesson }
+import ./deals { Deal }
 import ./garments { Garment }
 import ./judge { first_tangle, is_consistent }
-import ./packing { Deal, pack }
+import ./packing { pack }
 import ./playback { Playback }
 import ./round { Command, Round }
 

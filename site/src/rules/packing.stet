@@ -10,18 +10,6 @@ import ./travelers { Traveler }
 // More tries make the glimpses say more, and so leave fewer orders that work.
 const tries_per_glimpse = 6
 
-// What a link names.
-pub data Deal { traveler: Traveler, seed: u32 }
-
-pub fn Deal.name(self) -> Text { "{@traveler.name}-{@seed}" }
-
-pub fn read_seed(digits: Str) -> u32? { u32.of(try digits.to_int()) }
-
-pub fn Deal.from_name(name: Str) -> Deal? {
-  (traveler, digits) = name.cut('-')
-  Deal { traveler: try Traveler.from_name(traveler), seed: try read_seed(try digits) }
-}
-
 // `dealt_order` is what the list first opens with.
 pub type Puzzle { pub readonly outfit: Outfit, pub readonly dealt_order: List<Garment> }
   claim is_permutation(@dealt_order, @outfit.hidden)
