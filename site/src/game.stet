@@ -1,8 +1,9 @@
-// The round that's being played, and the stars that are saved.
+// The go that this tab is playing, and all that it keeps up to date: its record, its clock, the
+// saved stars and the page's address. rules/addresses.stet decides what that opens and becomes.
 import router
 import storage
 import widgets/dialog
-import ./rules/addresses { Address }
+import ./rules/addresses { Address, Opening }
 import ./rules/deals { Deal }
 import ./rules/goes { Go, Record }
 import ./rules/round { Command }
@@ -13,7 +14,7 @@ import ./saves
 live saved_scores = storage.slot("scores", Scores {})
 pub live scores = @saved_scores.value
 
-var go = open_address(address(), @scores.next_in_line())
+var go = open_as_asked(address().opens(@scores.next_in_line()))
 
 pub live deal = @go.deal
 pub live traveler = @deal.traveler
@@ -41,60 +42,56 @@ fn address() -> Address {
 
 fn open(chosen: Deal) -> Go { Go(chosen, saves.load(chosen)) }
 
-fn resume(chosen: Deal?) -> Go? {
-  found = open(try chosen)
+fn open_new(chosen: Traveler) -> Go { open(saves.new_deal(chosen)) }
+
+fn resume_last_round() -> Go? {
+  found = open(try saves.last_played())
   if found.playback.round.phase.is_in_progress() { found } else { none }
 }
 
-fn open_address(asked: Address, next_in_line: Traveler) -> Go {
-  if asked.deal() is some(named) { return open(named) }
-  is_plain = asked.traveler is none and asked.seed is none
-  if is_plain and resume(saves.last_played()) is some(last) { return last }
-
-  chosen = asked.traveler else next_in_line
-  seed = asked.seed else return open(saves.new_deal(chosen))
-  open(Deal { traveler: chosen, seed })
+fn open_as_asked(opening: Opening) -> Go {
+  match opening {
+    :outfit(named) => open(named)
+    :new_outfit(chosen) => open_new(chosen)
+    :last_round_or_new_outfit(chosen) => resume_last_round() else open_new(chosen)
+  }
 }
 
-fn name_in_address(playing: Deal?) { router.replace(Address { ..address(), playing }.href()) }
-
-// A reload has to return to this tab's round, even if another tab's was played since. After
-// boarding it has to move on, so the address stops naming the round.
-task name_round_in_address {
+task keep_address_with_round {
   run while @round.phase != :ready
   restart on @round.phase == :boarded
 
-  name_in_address(if @round.phase == :boarded { none } else { @deal })
+  router.replace(
+    if @round.phase == :boarded { address().at_pass() } else { address().in_round(@deal) }
+  )
 }
 
-// Brings a traveler to the gate in a new outfit, and names it in the address for a reload to find.
+// Brings a traveler to the gate in a new outfit.
 pub action call_up(next: Traveler) {
   skip if running
 
-  if @round.phase == :ready and next == @traveler {
-    // The outfit stays, so the note about a damaged link has to stay too.
-    if not @is_link_damaged { name_in_address(@deal) }
+  is_before_turn = @round.phase == :ready
+  if is_before_turn and next == @traveler {
+    if address().after_choosing_again(@deal) is some(named) { router.replace(named) }
     return
   }
 
-  if @round.phase.is_in_progress() {
-    is_agreed = await dialog.confirm(
-      "Give up this round?",
-      detail: "You could play {@traveler.first_name}'s outfit again only as practice.",
-      accept: "Give up",
-      decline: "Keep playing",
-      is_destructive: true,
-    )
-    if not is_agreed { return }
-    press((edit record) => @go.give_up(edit record))
-  }
+  if @round.phase.is_in_progress() and not await offer_to_give_up() { return }
+  @go = open_new(next)
+  router.replace(address().after_calling(@deal, is_before_turn))
+}
 
-  // An address that asks for just a traveler keeps them through its first round, for a reload at
-  // the pass.
-  keeps_traveler = @round.phase == :ready and router.query("outfit") is none
-  asked_for = if keeps_traveler { address().traveler } else { none }
-  @go = open(saves.new_deal(next))
-  router.replace(Address { traveler: asked_for, seed: none, playing: @deal }.href())
+// Returns false if the player would rather keep playing.
+fn offer_to_give_up() -> Bool {
+  is_agreed = await dialog.confirm(
+    "Give up this round?",
+    detail: "You could play {@traveler.first_name}'s outfit again only as practice.",
+    accept: "Give up",
+    decline: "Keep playing",
+    is_destructive: true,
+  )
+  if is_agreed { press((edit record) => @go.give_up(edit record)) }
+  is_agreed
 }
 
 // Every step starts from the newest record, since a tab that was frozen hears nothing of the

@@ -2,6 +2,7 @@
 import browser
 import icons { Icon }
 import ../game
+import ../rules/addresses { link_to }
 
 pub view Challenge() {
   var link = ""
@@ -10,8 +11,7 @@ pub view Challenge() {
   action copy_link() {
     skip if running
 
-    page_address = window.location.origin + window.location.pathname
-    @link = "{page_address}?traveler={game.traveler.name}&outfit={game.deal.seed}"
+    @link = link_to(game.deal, window.location.origin + window.location.pathname)
     @was_copied = await Clipboard.write(@link)
   }
 
