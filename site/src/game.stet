@@ -33,8 +33,7 @@ pub live stars = @go.stars()
 // Starting a round or calling a traveler rewrites the address, which ends this.
 pub live is_link_damaged = address().is_damaged
 
-live other_tabs =
-  storage.watch("outfit/", on.outside_change: with_record((edit record) => @go.share(edit record)))
+live other_tabs = storage.watch("outfit/", on.outside_change: hear_other_tabs())
 
 fn address() -> Address {
   Address.read(router.query("traveler"), router.query("outfit"), router.query("playing"))
@@ -95,22 +94,24 @@ fn offer_to_give_up() -> Bool {
 }
 
 // Every step starts from the newest record, since a tab that was frozen hears nothing of the
-// others.
-fn with_record(step: fn(edit Record)) {
+// others. This gives that record, and whether a change to it was saved.
+fn with_record(step: fn(edit Record)) -> (Record, Bool) {
   before = saves.load(@deal)
   var record = copy before
   step(edit record)
-  if record != before { saves.save(@deal, record) }
+  is_change_saved = record != before and saves.save(@deal, record)
+  (before, is_change_saved)
 }
 
 // A step of the player's own makes this the round played last, unless it does nothing, or another
 // tab has ended the round and left none to return to.
 fn press(step: fn(edit Record)) {
-  (was, saved) = (copy @go, saves.load(@deal))
-  with_record(step)
-  has_changed = @go != was or saves.load(@deal) != saved
-  if has_changed and not @go.is_ended_in(saved) { saves.mark_played(@deal) }
+  was = copy @go
+  (found, is_change_saved) = with_record(step)
+  if (is_change_saved or @go != was) and not @go.is_ended_in(found) { saves.mark_played(@deal) }
 }
+
+fn hear_other_tabs() { _ = with_record((edit record) => @go.share(edit record)) }
 
 pub fn play(command: Command) { press((edit record) => @go.play(command, edit record)) }
 
@@ -134,7 +135,7 @@ task run_clock {
     now = await Window.next_frame()
     gap = Duration.from_float_seconds((now - last_frame) / 1000.0) else panic("a frame had no time")
     last_frame = now
-    with_record((edit record) => @go.tick(gap, edit record))
+    _ = with_record((edit record) => @go.tick(gap, edit record))
 
     // Only the clock takes a garment off, so this is where every traveler boards.
     if @stars is some(earned) { save_score(@traveler, earned) }

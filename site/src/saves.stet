@@ -27,5 +27,7 @@ pub fn last_played() -> Deal? { Deal.from_name(try Storage.get(:local, last_play
 
 pub fn mark_played(deal: Deal) { _ = Storage.set(:local, last_played_key, deal.name()) }
 
-// If the browser can't save, the go carries on from what this tab knows.
-pub fn save(deal: Deal, record: Record) { _ = Storage.set(:local, key(deal), json.encode(record)) }
+// Returns false if the browser can't save. The go then carries on from what this tab knows.
+pub fn save(deal: Deal, record: Record) -> Bool {
+  Storage.set(:local, key(deal), json.encode(record))
+}

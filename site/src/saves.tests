@@ -15,9 +15,9 @@ Counting is Random {
 with Storage = FakeStorage(), Random = Counting {}
 
 test "an outfit that's dealt as new is never one that has been played" {
-  save(Deal { traveler: :milo, seed: 0 }, Record(1))
-  save(Deal { traveler: :milo, seed: 1 }, Record { ..Record(0), tangles: 1 })
+  expect save(Deal { traveler: :milo, seed: 0 }, Record(1))
+  expect save(Deal { traveler: :milo, seed: 1 }, Record { ..Record(0), tangles: 1 })
   _ = Storage.set(:local, "outfit/milo-2", "damaged")
-  save(Deal { traveler: :edna, seed: 3 }, Record(1))
+  expect save(Deal { traveler: :edna, seed: 3 }, Record(1))
   expect new_deal(:milo) == Deal { traveler: :milo, seed: 3 }
 }
