@@ -5,7 +5,8 @@ import storage
 import widgets/dialog
 import ./rules/addresses { Address, Opening }
 import ./rules/deals { Deal }
-import ./rules/goes { Go, Record }
+import ./rules/goes { Go }
+import ./rules/records { Record }
 import ./rules/round { Command }
 import ./rules/scores { Scores }
 import ./rules/travelers { Traveler }

@@ -2,7 +2,7 @@
 // outfits can't undo each other's saves, and one that's damaged takes no other with it.
 import json
 import ./rules/deals { Deal }
-import ./rules/goes { Record }
+import ./rules/records { Record }
 import ./rules/travelers { Traveler }
 
 const last_played_key = "last-played"

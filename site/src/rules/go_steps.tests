@@ -2,7 +2,8 @@
 import ../helpers/outfits { milos_mistake }
 import ./deals { Deal }
 import ./garments { Garment }
-import ./goes { Go, Record }
+import ./goes { Go }
+import ./records { Record }
 
 // Each of these tangles on an overlap that the ones before it left no clue about.
 pub const mistakes = [

@@ -1,32 +1,13 @@
 // A tab's go at an outfit, and the record that it shares with every other go at that outfit.
-import json { Json }
-import ./bookmarks { Bookmark, Cause }
+import ./bookmarks { Cause }
 import ./clues { Clue, Clues, are_true, breaks_a_clue, includes, lesson }
 import ./deals { Deal }
 import ./garments { Garment }
 import ./judge { first_tangle, is_consistent }
 import ./packing { pack }
 import ./playback { Playback }
+import ./records { Record }
 import ./round { Command, Round }
-
-// `goes_ended` counts those that were boarded or given up, and `is_turn_seen` says that every
-// glimpse has been on screen, in any go. The rest is about the go after those that have ended.
-pub data Record {
-  goes_ended: Size,
-  is_turn_seen: Bool = false,
-  tangles: Size,
-  bookmark: Bookmark? = none,
-  clues: Clues = Clues {},
-}
-
-pub Record is Json { is_saved = true }
-
-pub fn Record.new(goes_ended: Size) -> Record { Record { goes_ended, tangles: 0 } }
-
-// Nothing of a go outlasts it but that the turn has been seen.
-fn Record.end_go(edit self, number: Size) {
-  self = Record { ..Record(number + 1), is_turn_seen: @is_turn_seen }
-}
 
 // `number` is how many goes had ended when this one began, so tabs with the same number are playing
 // the same go. Once one of them has ended it, the others play on as practice.

@@ -2,7 +2,8 @@
 import ../helpers/outfits { milos_order }
 import ./garments { Garment }
 import ./go_steps { hand_in, mistakes, open }
-import ./goes { Go, Record }
+import ./goes { Go }
+import ./records { Record }
 
 type Tab = Int where 0 <= it <= 2
 type Frames = Int where 1 <= it <= 40
