@@ -1,9 +1,10 @@
-// The steps by which a test plays a go at Milo's outfit, with no page.
+// The steps by which a test plays a go, with no page.
 import ../helpers/outfits { milos_mistake }
 import ./deals { Deal }
 import ./garments { Garment }
 import ./goes { Go }
 import ./records { Record }
+import ./travelers { Traveler }
 
 // Each of these tangles on an overlap that the ones before it left no clue about.
 pub const mistakes = [
@@ -37,4 +38,15 @@ pub fn arrange(edit go: Go, order: [Garment], edit record: Record) {
 pub fn hand_in(edit go: Go, order: [Garment], edit record: Record) {
   arrange(edit go, order, edit record)
   go.play(:undress, edit record)
+}
+
+pub fn start(traveler: Traveler, edit record: Record) -> Go {
+  var go = Go(Deal { traveler, seed: 7 }, record)
+  go.play(:start_turn, edit record)
+  go
+}
+
+pub fn watch_to(number: Int, edit go: Go, edit record: Record) {
+  if go.playback.is_paused { go.toggle_pause() }
+  while go.playback.round.seen.size < number { go.tick(250ms, edit record) }
 }
