@@ -20,7 +20,7 @@ claim never uses Round.apply except [Playback.play, Playback.tick]
 claim never uses Playback.play except [Go.play]
 
 // A round is resumed only from its saved record.
-claim never uses Round.resume except [Go.catch_up]
+claim never uses Round.resume except [Go.read_record]
 
 // Only a press or a move makes a round the one played last.
 claim never uses saves.mark_played except [

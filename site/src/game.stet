@@ -112,7 +112,9 @@ fn press(step: fn(edit Record)) {
   if (is_change_saved or @go != was) and not @go.is_ended_in(found) { saves.mark_played(@deal) }
 }
 
-fn hear_other_tabs() { _ = with_record((edit record) => @go.share(edit record)) }
+fn hear_other_tabs() {
+  _ = with_record((edit record) => @go.read_record_and_write_clues(edit record))
+}
 
 pub fn play(command: Command) { press((edit record) => @go.play(command, edit record)) }
 

@@ -1,5 +1,5 @@
 // A tab's go at an outfit, and the record that it shares with every other go at that outfit.
-import ./bookmarks { Cause }
+import ./bookmarks { Bookmark, Cause }
 import ./clues { Clue, Clues, are_true, breaks_a_clue, includes, lesson }
 import ./deals { Deal }
 import ./garments { Garment }
@@ -40,7 +40,7 @@ pub fn Go.new(deal: Deal, record: Record) -> Go {
   }
 
   var go = Go { deal, playback: Playback(Round(pack(deal.traveler, deal.seed))) }
-  go.catch_up(record)
+  go.read_record(record)
   go
 }
 
@@ -106,7 +106,7 @@ pub fn Go.play(edit self, command: Command, edit record: Record) {
 
   // A command is meant for what was on the screen, so it's dropped if another tab has moved on.
   round = copy @playback.round
-  @catch_up(record)
+  @read_record(record)
   if @playback.round != round { return }
   if command == :skip_turn and not @can_skip_turn() { return }
   if command == :undress and @clues.rule_out(round.answer) { return }
@@ -120,7 +120,7 @@ pub fn Go.play(edit self, command: Command, edit record: Record) {
 
   // An order that's handed in stands, so its tangle is counted now, before a reload can dodge it.
   if cause == :hand_in and first_tangle(round.answer, round.seen) is not none { @tangles += 1 }
-  if @playback.bookmark() != before { @note(cause, edit record) }
+  @write_progress(before, cause, edit record)
 }
 
 pub fn Go.tick(edit self, gap: Duration, edit record: Record) {
@@ -151,14 +151,17 @@ pub fn Go.tick(edit self, gap: Duration, edit record: Record) {
   claim record.is_turn_seen
     == (old record.is_turn_seen or @playback.round.seen == @playback.round.outfit.glimpses)
 
-  @catch_up(record)
-  before = @playback.bookmark()
+  @read_record(record)
+  (before, had_boarded) = (@playback.bookmark(), @has_boarded())
   @playback.tick(gap)
   @clues.learn_from(@playback.round)
 
   // This waits for a frame, since a hidden tab gets to each glimpse without showing it.
   if @playback.round.is_turn_seen() { record.is_turn_seen = true }
-  if @playback.bookmark() != before { @note(:carrying_on, edit record) }
+  @write_progress(before, :carrying_on, edit record)
+
+  // Boarding ends the go, unless another tab has ended it first.
+  if @has_boarded() and not had_boarded and not @is_ended_in(record) { record.end_go(@number) }
 }
 
 // If another tab has ended this go already, the one after it is left alone.

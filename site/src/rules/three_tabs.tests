@@ -68,7 +68,7 @@ fn stacks_of(go: Go) -> List<List<Garment>> {
 }
 
 fn watch_a_frame(edit go: Go, edit record: Record, edit memory: Memory) {
-  go.catch_up(record)
+  go.read_record(record)
   before = copy go.playback.round
   go.tick(250ms, edit record)
   for round in [before, go.playback.round] {
@@ -102,14 +102,14 @@ fn take_step(step: Step, edit go: Go, edit record: Record, edit memory: Memory) 
   phase = go.playback.round.phase
   match step {
     :reload => go = open(record)
-    :hear_other_tabs => go.catch_up(record)
+    :hear_other_tabs => go.read_record(record)
     :turn_around => {
       go.play(:start_turn, edit record)
       memory.has_begun = true
     }
     :skip_turn => {
       var without = copy go
-      without.catch_up(record)
+      without.read_record(record)
       may_skip = without.playback.round.phase == :ready
         and memory.has_ended
         and not memory.has_been_on_screen.has(false)

@@ -53,10 +53,10 @@ pub fn Go.take_photo(edit self, edit record: Record) {
   }
 
   wanted = @photo_on_offer()
-  @catch_up(record)
+  @read_record(record)
   photo = @photo_on_offer() else return
   if wanted != photo { return }
 
   @clues.pool(Clues { photos: [photo] }, @playback.round.outfit.glimpses, @deal.traveler.photos)
-  @note_clues(edit record)
+  @write_clues(edit record)
 }

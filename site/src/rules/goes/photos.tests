@@ -61,8 +61,8 @@ test "a photo whose save was lost is saved again, unless another has taken its p
   second.take_photo(edit lost)
   watch_to(2, edit first, edit record)
   first.take_photo(edit record)
-  second.share(edit record)
-  first.share(edit record)
+  second.read_record_and_write_clues(edit record)
+  first.read_record_and_write_clues(edit record)
   expect photographed(first) == kept and photographed(second) == kept
 }
 
@@ -78,6 +78,6 @@ test "a new go has all its photos, and a tab that plays on as practice keeps its
   next.take_photo(edit record)
   watch_to(2, edit first, edit record)
   first.take_photo(edit record)
-  next.share(edit record)
+  next.read_record_and_write_clues(edit record)
   expect first.is_practice and photographed(first) == [1, 2] and photographed(next) == [3]
 }

@@ -21,10 +21,10 @@ test "a last glimpse that only a hidden tab has got to doesn't count as seen" {
   var go = open(record), hidden = open(record)
   go.play(:start_turn, edit record)
   for _ in 0..50 { go.tick(250ms, edit record) }
-  hidden.share(edit record)
+  hidden.read_record_and_write_clues(edit record)
   expect go.playback.round.seen.size == 2 and hidden.playback.round.seen.size == 3
   go.give_up(edit record)
-  hidden.share(edit record)
+  hidden.read_record_and_write_clues(edit record)
   expect not record.is_turn_seen
 }
 

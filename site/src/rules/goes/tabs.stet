@@ -1,11 +1,12 @@
-// How a go reads and writes the record, which keeps its tabs in step.
+// How a go keeps in step with its other tabs, through the record. To read the record changes only
+// the go, and to write changes only the record.
 part of goes
 
 pub fn Go.is_ended_in(self, record: Record) -> Bool { record.goes_ended > @number }
 
 // Takes in what other tabs have done. In the turn it follows them, so that no glimpse is shown a
 // second time. After that, each tab has its own list.
-pub fn Go.catch_up(edit self, record: Record) {
+pub fn Go.read_record(edit self, record: Record) {
   claim if not old @playback.round.phase.is_watching() { identical(@playback, old @playback) }
   claim @has_boarded() == old @has_boarded()
   claim learns_fairly(old @clues, record, self)
@@ -17,7 +18,7 @@ pub fn Go.catch_up(edit self, record: Record) {
   }
 
   if @has_boarded() { return }
-  if @playback.round.phase == :ready { return @join(record) }
+  if @playback.round.phase == :ready { return @read_before_turn(record) }
   if @is_ended_in(record) { @is_practice = true }
   if record.goes_ended != @number { return }
 
@@ -34,7 +35,7 @@ pub fn Go.catch_up(edit self, record: Record) {
 }
 
 // A go that can't be resumed has been had all the same, so the one after it isn't the first.
-fn Go.join(edit self, record: Record) {
+fn Go.read_before_turn(edit self, record: Record) {
   (@number, @tangles) = (record.goes_ended, record.tangles)
   @was_turn_seen = record.is_turn_seen
   if record.bookmark is some(saved) {
@@ -51,26 +52,26 @@ fn Go.join(edit self, record: Record) {
   @is_practice = @number > 0
 }
 
-// Catches up, and puts in the record any clue that it lacks, as when another tab's save crossed
-// with this one's.
-pub fn Go.share(edit self, edit record: Record) {
+// For when another tab has saved. If its save crossed with this one's, the record may lack a clue.
+pub fn Go.read_record_and_write_clues(edit self, edit record: Record) {
   claim learns_fairly(old @clues, old record, self)
     and shares_clues(old self, old record, self, record)
   claim record == Record { ..old record, clues: record.clues }
   claim stays_practice(old self, self)
 
-  @catch_up(record)
-  @note_clues(edit record)
+  @read_record(record)
+  @write_clues(edit record)
 }
 
 // The bookmark is left alone, since a tab that's paused has an older time in its own.
-fn Go.note_clues(self, edit record: Record) {
+fn Go.write_clues(self, edit record: Record) {
   if record.goes_ended == @number and record.bookmark is not none { record.clues = @clues }
 }
 
-fn Go.note(self, cause: Cause, edit record: Record) {
-  if @is_ended_in(record) { return }
-  mine = @playback.bookmark() else return record.end_go(@number)
+// Puts a round in progress in the record, if it has moved on from the bookmark `before`.
+fn Go.write_progress(self, before: Bookmark?, cause: Cause, edit record: Record) {
+  mine = @playback.bookmark() else return
+  if mine == before or @is_ended_in(record) { return }
   bookmark = match record.bookmark {
     some(saved) if record.goes_ended == @number and not mine.replaces(saved, cause) => copy saved
     else => mine
