@@ -20,7 +20,7 @@ pub type Go {
   pub readonly clues: Clues = Clues {},
   pub readonly is_practice: Bool = false,
   number: Size = 0,
-  was_turn_seen: Bool = false,
+  is_skip_allowed: Bool = false,
 }
   claim @number == 0 or @is_practice
   claim @clues.photos.size <= @deal.traveler.photos
@@ -155,9 +155,7 @@ pub fn Go.tick(edit self, gap: Duration, edit record: Record) {
   (before, had_boarded) = (@playback.bookmark(), @has_boarded())
   @playback.tick(gap)
   @clues.learn_from(@playback.round)
-
-  // This waits for a frame, since a hidden tab gets to each glimpse without showing it.
-  if @playback.round.is_turn_seen() { record.is_turn_seen = true }
+  @write_turn_seen(edit record, is_at_frame: true)
   @write_progress(before, :carrying_on, edit record)
 
   // Boarding ends the go, unless another tab has ended it first.
@@ -172,8 +170,6 @@ pub fn Go.give_up(self, edit record: Record) {
     or (record.is_turn_seen and @playback.round.seen == @playback.round.outfit.glimpses)
 
   if @is_ended_in(record) { return }
-
-  // A round that was saved before there was skipping can be past its turn, and have had no frame.
-  if not @playback.round.phase.is_watching() { record.is_turn_seen = true }
+  @write_turn_seen(edit record)
   record.end_go(@number)
 }

@@ -62,7 +62,7 @@ pub fn Round.new(puzzle: Puzzle) -> Round {
   Round { outfit: puzzle.outfit, answer: puzzle.dealt_order, wrong_order: puzzle.dealt_order }
 }
 
-pub fn Round.is_turn_seen(self) -> Bool { @seen.size == @outfit.glimpses.size }
+pub fn Round.has_reached_last_glimpse(self) -> Bool { @seen.size == @outfit.glimpses.size }
 
 // What the traveler is stuck on.
 pub fn Round.tangle(self) -> Tangle? {

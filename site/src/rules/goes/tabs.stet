@@ -37,7 +37,6 @@ pub fn Go.read_record(edit self, record: Record) {
 // A go that can't be resumed has been had all the same, so the one after it isn't the first.
 fn Go.read_before_turn(edit self, record: Record) {
   (@number, @tangles) = (record.goes_ended, record.tangles)
-  @was_turn_seen = record.is_turn_seen
   if record.bookmark is some(saved) {
     match Playback.resume(@playback.round.outfit, saved) {
       some(resumed) => {
@@ -50,6 +49,7 @@ fn Go.read_before_turn(edit self, record: Record) {
   }
 
   @is_practice = @number > 0
+  @read_turn_seen(record)
 }
 
 // For when another tab has saved. If its save crossed with this one's, the record may lack a clue.
