@@ -93,6 +93,14 @@ pub fn Clues.rule_out(self, order: [Garment]) -> Bool {
   false
 }
 
+pub fn Clues.add_photo(edit self, photo: Clue) {
+  claim is_permutation(@photos, old @photos + [photo]) and @replays == old @replays
+  claim every at in 1..@photos.size { @photos[at - 1].number <= @photos[at].number }
+
+  @photos.push(photo)
+  @photos.sort_by(it => it.number)
+}
+
 // A replay becomes a clue when it's shown, and not when its order is handed in.
 pub fn Clues.learn_from(edit self, round: Round) {
   if lesson(round) is some(replay) and not @replays.has(replay) { @replays.push(replay) }

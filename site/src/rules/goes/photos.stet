@@ -57,6 +57,6 @@ pub fn Go.take_photo(edit self, edit record: Record) {
   photo = @photo_on_offer() else return
   if wanted != photo { return }
 
-  @clues.pool(Clues { photos: [photo] }, @playback.round.outfit.glimpses, @deal.traveler.photos)
+  @clues.add_photo(photo)
   @write_clues(edit record)
 }

@@ -23,14 +23,10 @@ pub fn Go.read_record(edit self, record: Record) {
   if record.goes_ended != @number { return }
 
   @tangles = max(@tangles, record.tangles)
-  if record.clues != @clues {
-    @clues.pool(record.clues, @playback.round.outfit.glimpses, @deal.traveler.photos)
-  }
-
+  @read_clues(record)
   (some(mine), some(saved)) = (@playback.bookmark(), record.bookmark) else return
   if mine.is_behind(saved) and Playback.resume(@playback.round.outfit, saved) is some(on) {
-    @playback = on
-    @clues.learn_from(@playback.round)
+    @go_to(on)
   }
 }
 
@@ -40,9 +36,8 @@ fn Go.read_before_turn(edit self, record: Record) {
   if record.bookmark is some(saved) {
     match Playback.resume(@playback.round.outfit, saved) {
       some(resumed) => {
-        @playback = resumed
-        @clues.pool(record.clues, @playback.round.outfit.glimpses, @deal.traveler.photos)
-        @clues.learn_from(@playback.round)
+        @go_to(resumed)
+        @read_clues(record)
       }
       none => (@number, @tangles) = (record.goes_ended + 1, 0)
     }
@@ -50,6 +45,22 @@ fn Go.read_before_turn(edit self, record: Record) {
 
   @is_practice = @number > 0
   @read_turn_seen(record)
+}
+
+// A round may be resumed at its replay, which is then a clue.
+fn Go.go_to(edit self, take resumed: Playback) {
+  proved require resumed.round.outfit == @playback.round.outfit and resumed.round.phase != :ready
+
+  @playback = resumed
+  @clues.learn_from(@playback.round)
+}
+
+fn Go.read_clues(edit self, record: Record) {
+  proved require @playback.round.phase != :ready
+
+  if record.clues != @clues {
+    @clues.pool(record.clues, @playback.round.outfit.glimpses, @deal.traveler.photos)
+  }
 }
 
 // For when another tab has saved. If its save crossed with this one's, the record may lack a clue.
