@@ -32,18 +32,17 @@ pub fn Go.read_record(edit self, record: Record) {
 
 // A go that can't be resumed has been had all the same, so the one after it isn't the first.
 fn Go.read_before_turn(edit self, record: Record) {
-  (@number, @tangles) = (record.goes_ended, record.tangles)
+  (@number, @tangles, @is_practice) = (record.goes_ended, record.tangles, record.goes_ended > 0)
   if record.bookmark is some(saved) {
     match Playback.resume(@playback.round.outfit, saved) {
       some(resumed) => {
         @go_to(resumed)
         @read_clues(record)
       }
-      none => (@number, @tangles) = (record.goes_ended + 1, 0)
+      none => (@number, @tangles, @is_practice) = (record.goes_ended + 1, 0, true)
     }
   }
 
-  @is_practice = @number > 0
   @read_turn_seen(record)
 }
 
