@@ -1,4 +1,5 @@
-// A tab's go at an outfit, and the record that it shares with every other go at that outfit.
+// A tab's go at an outfit, and the commands and the clock that move it on. Its parts have one
+// subject each, and goes/specs.stet says what its claims mean.
 import ./bookmarks { Bookmark, Cause }
 import ./clues { Clue, Clues, are_true, breaks_a_clue, includes, lesson }
 import ./deals { Deal }
@@ -52,57 +53,12 @@ pub fn Go.play(edit self, command: Command, edit record: Record) {
   claim keeps(old record, record) and @has_boarded() == old @has_boarded()
   claim learns_fairly(old @clues, old record, self)
     and shares_clues(old self, old record, self, record)
-
-  // An order is handed in just when it breaks no clue, whichever tab found the clue.
-  claim if old @playback.round.phase == :arranging {
-    (@playback.round.phase != :arranging)
-      == (command == :undress and not breaks_a_clue(old @playback.round.answer, @clues))
-  }
-
-  // Each wrong order that's handed in is one tangle more, for every tab, and nothing else is.
-  spec was = old @playback.round
-  claim if is_under_way(old self, old record) {
-    is_wrong = was.phase == :arranging
-      and command == :undress
-      and not @clues.rule_out(was.answer)
-      and not is_consistent(was.answer, was.seen)
-    is_under_way(self, record)
-      and @is_practice == old @is_practice
-      and @tangles == max(old @tangles, old record.tangles) + if is_wrong { 1 } else { 0 }
-      and if is_wrong { record.tangles == @tangles } else { record.tangles <= @tangles }
-  }
-
-  // Only a move or a hand-in replaces the saved order. Each does, except that a move gives way to
-  // an order that has yet to play out.
-  claim if was.phase != :arranging or @playback.round == was {
-    keeps_order(old record, record)
-  } else if is_under_way(old self, old record) {
-    is_waiting = old record.bookmark is some(saved) and saved.progress is :handed_in(_)
-    record.bookmark
-      == if is_waiting and command != :undress { old record.bookmark } else { @playback.bookmark() }
-  }
-
+  claim refuses_just_a_marked_order(old self, command, self)
+  claim counts_a_wrong_order(old self, old record, command, self, record)
+  claim saves_the_newest_order(old self, old record, command, self, record)
   claim stays_practice(old self, self) and record.is_turn_seen == old record.is_turn_seen
-
-  // Practice can skip a turn that has been seen, and is then saved at the list as it was dealt.
-  claim if command == :skip_turn and was.phase == :ready and old record.bookmark is none {
-    if old record.goes_ended > 0 and old record.is_turn_seen {
-      @playback.round.phase == :arranging
-        and @playback.round.answer == was.answer
-        and @clues == Clues {}
-        and is_under_way(self, record)
-        and record.bookmark == @playback.bookmark()
-    } else {
-      @playback == old @playback and record == old record
-    }
-  }
-
-  // No command gets a first go past its turn, or a player past glimpses that they've never seen,
-  // unless it's to follow a tab that's there already.
-  claim if was.phase.is_watching() and not @playback.round.phase.is_watching() {
-    (old record.bookmark is some(saved) and saved.progress is not :turn(_, _))
-      or (was.phase == :ready and @is_practice and record.goes_ended > 0 and record.is_turn_seen)
-  }
+  claim skips_just_a_seen_turn(old self, old record, command, self, record)
+  claim leaves_the_turn_fairly(old self, old record, self, record)
 
   // A command is meant for what was on the screen, so it's dropped if another tab has moved on.
   round = copy @playback.round
