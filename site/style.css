@@ -186,7 +186,7 @@ h1 span { color: white; font-weight: 400; white-space: nowrap }
   text-align: center;
 }
 
-main:has(.clues) { grid-template-columns: minmax(0, 1fr) 15rem 24rem }
+main.with-clues { grid-template-columns: minmax(0, 1fr) 15rem 24rem }
 
 .clues {
   display: flex;
@@ -265,7 +265,7 @@ main:has(.clues) { grid-template-columns: minmax(0, 1fr) 15rem 24rem }
 
 /* At every size the panel scrolls and the page doesn't, so no glimpse is shown out of sight. */
 @media (max-width: 62rem), (max-height: 32rem) {
-  main, main:has(.clues) { grid-template-columns: minmax(0, 1fr) 21rem; gap: 0.5rem; padding: 0.5rem }
+  main, main.with-clues { grid-template-columns: minmax(0, 1fr) 21rem; gap: 0.5rem; padding: 0.5rem }
   main > header { padding: 0.3rem 0.3rem 0.3rem 1rem }
   h1 { font-size: 1.2rem }
   .queue button { padding: 0.2rem 0.4rem 0.2rem 0.2rem; font-size: 0.7rem }
@@ -280,15 +280,15 @@ main:has(.clues) { grid-template-columns: minmax(0, 1fr) 15rem 24rem }
   .clues ol { font-size: 0.75rem; --swatch: 1.6em }
 
   /* The clues take the stage's place. A photo shares its clip path, which `display: none` would break. */
-  main:has(.clues) #stage { position: absolute; width: 0; height: 0 }
+  main.with-clues #stage { position: absolute; width: 0; height: 0 }
 }
 
 @media (max-width: 52rem) and (orientation: portrait) {
   main { grid-template: auto min(92vw, 44dvh) minmax(0, 1fr) / minmax(0, 1fr); height: 100dvh }
   main.introducing { grid-template-rows: auto minmax(0, min(92vw, 44dvh)) minmax(min-content, 1fr) }
-  main:has(.pass) { grid-template-rows: auto min(92vw, 44dvh, 100dvh - 26.5rem) minmax(0, 1fr) }
+  main.boarded { grid-template-rows: auto min(92vw, 44dvh, 100dvh - 26.5rem) minmax(0, 1fr) }
   main.arranging { grid-template-rows: auto 34vw minmax(0, 1fr) }
-  main:has(.clues) { grid-template: auto auto minmax(0, 1fr) / minmax(0, 1fr) }
+  main.with-clues { grid-template: auto auto minmax(0, 1fr) / minmax(0, 1fr) }
   main > header { flex-direction: column; gap: 0.3rem; padding: 0.5rem 0.3rem 0.3rem }
 
   /* The clues are in a row, and one that's cut off at the edge shows that there are more. */
@@ -313,7 +313,7 @@ main:has(.clues) { grid-template-columns: minmax(0, 1fr) 15rem 24rem }
 
 /* Where the panel is short, the words about a close-up come before anything that can wait. */
 @media (max-height: 36rem), (max-height: 50rem) and (orientation: portrait) {
-  .sheet:has(.caption:not(:empty)) + footer p { display: none }
+  .glimpsing .turn-buttons p { display: none }
   .evidence > :not(h3) { display: none } /* The stage has the same two pictures. */
 }
 
@@ -354,4 +354,4 @@ main:has(.clues) { grid-template-columns: minmax(0, 1fr) 15rem 24rem }
   .desk { translate: -48px 62px }
 }
 
-main:has(.clues) .desk { translate: -60px 62px }
+main.with-clues .desk { translate: -60px 62px }

@@ -34,10 +34,14 @@ claim never uses saves.mark_played except [
 claim before Go.give_up(_, _) { dialog.confirm returned true }
 
 view Page() {
+  // These classes are how style.css tells which screen is showing.
   <main
     class.under-way={game.round.phase.is_in_progress()}
     class.introducing={game.round.phase == :ready}
+    class.glimpsing={game.round.phase == :showing}
     class.arranging={game.round.phase == :arranging}
+    class.with-clues={game.round.phase == :arranging and game.clues.count() > 0}
+    class.boarded={game.round.phase == :boarded}
   >
     <Fabrics/>
     <header>

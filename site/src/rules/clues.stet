@@ -37,6 +37,8 @@ pub fn lesson(round: Round) -> Clue? {
 // The photos are in the turn's order, and the replays are oldest first.
 pub data Clues { photos: List<Clue> = [], replays: List<Clue> = [] }
 
+pub fn Clues.count(self) -> Int { @photos.size + @replays.size }
+
 pub spec fn are_true(clues: Clues, glimpses: [Glimpse]) -> Bool {
   (every photo in clues.photos { photo.is_photo_of(glimpses) })
     and every replay in clues.replays { replay.is_replay_of(glimpses) }

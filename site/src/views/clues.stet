@@ -10,7 +10,7 @@ import ./words { describe }
 
 pub view ClueBoard() {
   var opened: Clue? = none
-  live count = game.clues.photos.size + game.clues.replays.size
+  live count = game.clues.count()
 
   if @count == 0 {
     <p class="no-clues">"Take photos or see a replay to get clues."</p>
